@@ -1,0 +1,162 @@
+// How the verdicts that have arrived so far decide an upload.
+import ./conditions { Condition, assuming, completes, is_met }
+
+pub type Verdict = pass | fail | unknown
+pub type Decision = accept | reject | human_review
+
+// A strict reading counts an unknown as a failure, and a lenient one counts it as a pass.
+type Reading = strict | lenient
+
+spec fn passed(verdicts: [Verdict], reading: Reading) -> [Bool] {
+  verdicts.map(verdict => verdict is :pass or (verdict is :unknown and reading is :lenient))
+}
+
+// The decision that waiting for every checker would give.
+pub spec fn final_decision(condition: Condition, verdicts: [Verdict]) -> Decision {
+  if is_met(condition, passed(verdicts, :strict)) {
+    :accept
+  } else if is_met(condition, passed(verdicts, :lenient)) {
+    :human_review
+  } else {
+    :reject
+  }
+}
+
+// Whether `verdicts` is one of the ways in which the outstanding answers could turn out.
+pub spec fn could_follow(verdicts: [Verdict], answers: [Verdict?]) -> Bool {
+  verdicts.size == answers.size
+    and every id in 0..answers.size { answers[id] is none or answers[id] == verdicts[id] }
+}
+
+// Whether no outstanding verdict could overturn the decision.
+pub spec fn settles(condition: Condition, answers: [Verdict?], decision: Decision) -> Bool {
+  every verdicts: List<Verdict> {
+    if could_follow(verdicts, answers) { final_decision(condition, verdicts) == decision }
+  }
+}
+
+table counts_as_pass(answer: Verdict?, reading: Reading) -> Bool? {
+  none           | _        => none
+  some(:pass)    | _        => true
+  some(:fail)    | _        => false
+  some(:unknown) | :strict  => false
+  some(:unknown) | :lenient => true
+}
+
+fn read_as(answers: [Verdict?], reading: Reading) -> List<Bool?> {
+  claim result.size == answers.size
+  claim every id in 0..answers.size { result[id] == counts_as_pass(answers[id], reading) }
+
+  answers.map(answer => counts_as_pass(answer, reading))
+}
+
+// Returns the decision, or none while an outstanding verdict could change it.
+pub fn decide(condition: Condition, answers: [Verdict?]) -> Decision? {
+  claim if result is some(decision) { settles(condition, answers, decision) }
+  claim if result is none {
+    every decision: Decision { not settles(condition, answers, decision) }
+  }
+
+  strict = read_as(answers, :strict)
+  lenient = read_as(answers, :lenient)
+  proof extremes_decide(condition, answers, strict, lenient)
+
+  match (condition.value(strict), condition.value(lenient)) {
+    (some(true), _) => :accept
+    (_, some(false)) => :reject
+    (some(false), some(true)) => :human_review
+    else => none
+  }
+}
+
+spec fn is_reading_of(known: [Bool?], answers: [Verdict?], reading: Reading) -> Bool {
+  known.size == answers.size
+    and every id in 0..answers.size { known[id] == counts_as_pass(answers[id], reading) }
+}
+
+spec fn decision_assuming(
+  condition: Condition,
+  strict: [Bool?],
+  lenient: [Bool?],
+  outstanding: Bool,
+) -> Decision {
+  if is_met(condition, assuming(strict, outstanding)) {
+    :accept
+  } else if is_met(condition, assuming(lenient, outstanding)) {
+    :human_review
+  } else {
+    :reject
+  }
+}
+
+// A decision is settled just when the worst case and the best case both give it.
+proof fn extremes_decide(
+  condition: Condition,
+  answers: [Verdict?],
+  strict: [Bool?],
+  lenient: [Bool?],
+) {
+  require is_reading_of(strict, answers, :strict), is_reading_of(lenient, answers, :lenient)
+
+  spec worst = decision_assuming(condition, strict, lenient, false)
+  spec best = decision_assuming(condition, strict, lenient, true)
+  claim if worst == best { settles(condition, answers, worst) }
+  claim every decision: Decision {
+    if settles(condition, answers, decision) { decision == worst and decision == best }
+  }
+
+  claim if is_met(condition, assuming(strict, true)) { is_met(condition, assuming(lenient, true)) }
+
+  conditions.passes_only_help(condition, assuming(strict, true), assuming(lenient, true))
+  prove every verdicts: List<Verdict> {
+    if could_follow(verdicts, answers) and worst == best {
+      final_decision(condition, verdicts) == worst
+    }
+  } by {
+    conditions.extremes_bound(condition, strict, passed(verdicts, :strict))
+    conditions.extremes_bound(condition, lenient, passed(verdicts, :lenient))
+  }
+
+  extreme_could_follow(condition, answers, strict, lenient, false)
+  extreme_could_follow(condition, answers, strict, lenient, true)
+}
+
+proof fn extreme_could_follow(
+  condition: Condition,
+  answers: [Verdict?],
+  strict: [Bool?],
+  lenient: [Bool?],
+  outstanding: Bool,
+) {
+  require is_reading_of(strict, answers, :strict), is_reading_of(lenient, answers, :lenient)
+
+  claim every decision: Decision {
+    if settles(condition, answers, decision) {
+      decision == decision_assuming(condition, strict, lenient, outstanding)
+    }
+  }
+
+  spec filler: Verdict = if outstanding { :pass } else { :fail }
+  spec verdicts = answers.map(answer => answer else filler)
+  prove passed(verdicts, :strict) == assuming(strict, outstanding)
+  prove passed(verdicts, :lenient) == assuming(lenient, outstanding)
+  prove could_follow(verdicts, answers)
+  prove every decision: Decision {
+    if settles(condition, answers, decision) { final_decision(condition, verdicts) == decision }
+  }
+}
+
+// An unknown is never what gets an upload accepted or rejected: either decision stands, whatever
+// the checkers that crashed or timed out would have said.
+pub proof fn unknowns_decide_nothing(condition: Condition, verdicts: [Verdict], truth: [Verdict]) {
+  require truth.size == verdicts.size
+  require every id in 0..verdicts.size { verdicts[id] is :unknown or truth[id] == verdicts[id] }
+
+  claim if final_decision(condition, verdicts) is not :human_review {
+    final_decision(condition, truth) == final_decision(condition, verdicts)
+  }
+
+  conditions.passes_only_help(condition, passed(verdicts, :strict), passed(truth, :strict))
+  conditions.passes_only_help(condition, passed(truth, :strict), passed(truth, :lenient))
+  conditions.passes_only_help(condition, passed(truth, :lenient), passed(verdicts, :lenient))
+}
