@@ -71,3 +71,151 @@ pub proof fn extremes_bound(condition: Condition, known: [Bool?], passed: [Bool]
   passes_only_help(condition, assuming(known, false), passed)
   passes_only_help(condition, passed, assuming(known, true))
 }
+
+// Whether the condition comes out the same whatever this checker answers, however the other
+// outstanding answers turn out.
+pub spec fn ignores(condition: Condition, known: [Bool?], id: CheckerId) -> Bool {
+  every passed: List<Bool> {
+    if completes(passed, known) and id < passed.size {
+      is_met(condition, passed.with_item_at(id, true))
+        == is_met(condition, passed.with_item_at(id, false))
+    }
+  }
+}
+
+// The outstanding checkers that have no settled condition above them, once for each such mention.
+fn Condition.open_checkers(self, known: [Bool?]) -> List<CheckerId> {
+  claim every id: CheckerId { result.has(id) == is_open(self, known, id) }
+
+  if @value(known) is not none { return [] }
+  match self {
+    :checker(id) => [id]
+    :at_least(_, parts) => {
+      var open = List<CheckerId>()
+      for at, part in parts {
+        invariant every id: CheckerId {
+          open.has(id) == parts[..at].any(each => is_open(each, known, id))
+        }
+
+        open.append(part.open_checkers(known))
+      }
+
+      open
+    }
+  }
+}
+
+spec fn is_open(condition: Condition, known: [Bool?], id: CheckerId) -> Bool {
+  not is_met(condition, assuming(known, false))
+    and is_met(condition, assuming(known, true))
+    and match condition {
+      :checker(named) => named == id
+      :at_least(_, parts) => parts.count(part => is_open(part, known, id)) > 0
+    }
+}
+
+// Each case split doubles the search, and no method is quick for every policy. Past this many
+// splits the checker is left running, which can cost time but can't change a decision.
+const max_case_splits = 12
+
+// Returns false only if the outstanding checker `id` can no longer affect the condition.
+//
+// An open checker always can, unless another is mentioned twice: b is open in "any of (a, all of
+// (a, b))", and yet makes no difference. So the search tries both answers of any such checker.
+pub fn Condition.may_depend_on(
+  self,
+  known: [Bool?],
+  id: CheckerId,
+  splits_left: Size = max_case_splits,
+) -> Bool {
+  proved require id < known.size and known[id] is none
+
+  claim if not result { ignores(self, known, id) }
+
+  open = @open_checkers(known)
+  if not open.has(id) {
+    proof closed_is_ignored(self, known, id)
+    return false
+  }
+
+  repeated = first_repeated(open.filter(other => other != id)) else return true
+  if splits_left == 0 { return true }
+
+  var supposed = copy known
+  supposed[repeated] = true
+  if @may_depend_on(supposed, id, splits_left - 1) { return true }
+  supposed[repeated] = false
+  proof both_cases_cover(self, known, id, repeated)
+  @may_depend_on(supposed, id, splits_left - 1)
+}
+
+fn first_repeated(ids: [CheckerId]) -> CheckerId? {
+  claim if result is some(id) { ids.has(id) }
+
+  var seen = Set<CheckerId>()
+  for id in ids {
+    if not seen.add(id) { return id }
+  }
+
+  none
+}
+
+proof fn both_cases_cover(condition: Condition, known: [Bool?], id: CheckerId, split: CheckerId) {
+  require split < known.size
+
+  claim if ignores(condition, known.with_item_at(split, true), id)
+      and ignores(condition, known.with_item_at(split, false), id) {
+    ignores(condition, known, id)
+  }
+
+  prove every passed: List<Bool> {
+    if completes(passed, known) {
+      completes(passed, known.with_item_at(split, true))
+        or completes(passed, known.with_item_at(split, false))
+    }
+  }
+}
+
+proof fn closed_is_ignored(condition: Condition, known: [Bool?], id: CheckerId) {
+  require id < known.size, known[id] is none, not is_open(condition, known, id)
+
+  claim ignores(condition, known, id)
+
+  prove every passed: List<Bool> {
+    if completes(passed, known) {
+      is_met(condition, passed.with_item_at(id, true))
+        == is_met(condition, passed.with_item_at(id, false))
+    }
+  } by {
+    closed_changes_nothing(
+      condition,
+      known,
+      id,
+      passed.with_item_at(id, true),
+      passed.with_item_at(id, false),
+    )
+  }
+}
+
+proof fn closed_changes_nothing(
+  condition: Condition,
+  known: [Bool?],
+  id: CheckerId,
+  one: [Bool],
+  other: [Bool],
+) {
+  require completes(one, known), completes(other, known), not is_open(condition, known, id)
+  require every at in 0..known.size { at == id or one[at] == other[at] }
+
+  claim is_met(condition, one) == is_met(condition, other)
+
+  extremes_bound(condition, known, one)
+  extremes_bound(condition, known, other)
+  if not is_met(condition, assuming(known, false))
+      and is_met(condition, assuming(known, true))
+      and condition is :at_least(_, parts) {
+    prove every part in parts { is_met(part, one) == is_met(part, other) } by {
+      closed_changes_nothing(part, known, id, one, other)
+    }
+  }
+}

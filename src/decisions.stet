@@ -1,5 +1,5 @@
 // How the verdicts that have arrived so far decide an upload.
-import ./conditions { Condition, assuming, completes, is_met }
+import ./conditions { CheckerId, Condition, assuming, completes, ignores, is_met }
 
 pub type Verdict = pass | fail | unknown
 pub type Decision = accept | reject | human_review
@@ -35,6 +35,17 @@ pub spec fn settles(condition: Condition, answers: [Verdict?], decision: Decisio
   }
 }
 
+// Whether the decision is the same whatever this checker says, however the other outstanding
+// verdicts turn out.
+pub spec fn is_irrelevant(condition: Condition, answers: [Verdict?], id: CheckerId) -> Bool {
+  every verdicts: List<Verdict> {
+    if could_follow(verdicts, answers) and id < verdicts.size {
+      final_decision(condition, verdicts)
+        == final_decision(condition, verdicts.with_item_at(id, :unknown))
+    }
+  }
+}
+
 table counts_as_pass(answer: Verdict?, reading: Reading) -> Bool? {
   none           | _        => none
   some(:pass)    | _        => true
@@ -67,6 +78,19 @@ pub fn decide(condition: Condition, answers: [Verdict?]) -> Decision? {
     (some(false), some(true)) => :human_review
     else => none
   }
+}
+
+// Returns false only if the outstanding checker `id` can no longer affect the decision.
+pub fn may_matter(condition: Condition, answers: [Verdict?], id: CheckerId) -> Bool {
+  proved require id < answers.size and answers[id] is none
+
+  claim if not result { is_irrelevant(condition, answers, id) }
+
+  strict = read_as(answers, :strict)
+  lenient = read_as(answers, :lenient)
+  proof ignored_is_irrelevant(condition, answers, strict, lenient, id)
+
+  condition.may_depend_on(strict, id) or condition.may_depend_on(lenient, id)
 }
 
 spec fn is_reading_of(known: [Bool?], answers: [Verdict?], reading: Reading) -> Bool {
@@ -144,6 +168,56 @@ proof fn extreme_could_follow(
   prove every decision: Decision {
     if settles(condition, answers, decision) { final_decision(condition, verdicts) == decision }
   }
+}
+
+proof fn ignored_is_irrelevant(
+  condition: Condition,
+  answers: [Verdict?],
+  strict: [Bool?],
+  lenient: [Bool?],
+  id: CheckerId,
+) {
+  require is_reading_of(strict, answers, :strict), is_reading_of(lenient, answers, :lenient)
+  require id < answers.size
+
+  claim if ignores(condition, strict, id) and ignores(condition, lenient, id) {
+    is_irrelevant(condition, answers, id)
+  }
+
+  if ignores(condition, strict, id) and ignores(condition, lenient, id) {
+    prove every verdicts: List<Verdict> {
+      if could_follow(verdicts, answers) {
+        final_decision(condition, verdicts)
+          == final_decision(condition, verdicts.with_item_at(id, :unknown))
+      }
+    } by {
+      ignored_in_reading(condition, answers, strict, :strict, id, verdicts)
+      ignored_in_reading(condition, answers, lenient, :lenient, id, verdicts)
+    }
+  }
+}
+
+proof fn ignored_in_reading(
+  condition: Condition,
+  answers: [Verdict?],
+  known: [Bool?],
+  reading: Reading,
+  id: CheckerId,
+  verdicts: [Verdict],
+) {
+  require is_reading_of(known, answers, reading), could_follow(verdicts, answers)
+  require id < answers.size, ignores(condition, known, id)
+
+  claim is_met(condition, passed(verdicts, reading))
+    == is_met(condition, passed(verdicts.with_item_at(id, :unknown), reading))
+
+  spec actual = passed(verdicts, reading)
+  prove completes(actual, known)
+  prove is_met(condition, actual.with_item_at(id, true))
+    == is_met(condition, actual.with_item_at(id, false))
+  prove actual == actual.with_item_at(id, actual[id])
+  prove passed(verdicts.with_item_at(id, :unknown), reading)
+    == actual.with_item_at(id, reading is :lenient)
 }
 
 // An unknown is never what gets an upload accepted or rejected: either decision stands, whatever

@@ -39,6 +39,20 @@ pub fn early_decision(condition: Condition, answers: [Verdict?]) -> Decision? {
   if possible.all(decision => decision == possible[0]) { possible[0] } else { none }
 }
 
+pub fn matters(condition: Condition, answers: [Verdict?], id: Size) -> Bool {
+  for verdicts in futures(answers) {
+    for other in Verdict.all {
+      var changed = copy verdicts
+      changed[id] = other
+      if decision_after_all(condition, changed) != decision_after_all(condition, verdicts) {
+        return true
+      }
+    }
+  }
+
+  false
+}
+
 pub const checker_count = 5
 
 // With so few checkers, most of these conditions name some of them more than once.
