@@ -1,0 +1,154 @@
+// The state of one upload's review: who has answered, and whose answer is still needed.
+import ./conditions { CheckerId, Condition }
+import ./decisions { Decision, Verdict, could_follow, final_decision, is_irrelevant, settles }
+
+pub type Review {
+  pub readonly condition: Condition,
+  pub readonly answers: List<Verdict?>,
+  pub readonly is_needed: List<Bool>,
+}
+  claim @is_needed.size == @answers.size
+  claim every id in 0..@answers.size { not @is_needed[id] or @answers[id] is none }
+  // No checker is dismissed while its answer could change the decision.
+  claim every id in 0..@answers.size {
+    @is_needed[id] or @answers[id] is not none or is_irrelevant(@condition, @answers, id)
+  }
+
+pub fn Review.new(condition: Condition, checker_count: Size) -> Review {
+  claim result.condition == condition
+  claim result.answers.size == checker_count and result.answers.all(answer => answer is none)
+
+  var review = Review {
+    condition,
+    answers: List.filled(checker_count, none),
+    is_needed: List.filled(checker_count, true),
+  }
+
+  review.dismiss_irrelevant()
+  review
+}
+
+// Takes a needed checker's verdict, and dismisses the checkers that it makes irrelevant.
+pub fn Review.record(edit self, id: CheckerId, verdict: Verdict) {
+  require id < @is_needed.size and @is_needed[id]
+
+  claim @condition == old @condition
+  claim @answers == (old @answers).with_item_at(id, verdict)
+  claim every other in 0..@is_needed.size { (old @is_needed)[other] or not @is_needed[other] }
+
+  proof irrelevance_lasts(@condition, @answers, id, verdict)
+  @answers[id] = verdict
+  @is_needed[id] = false
+  @dismiss_irrelevant()
+}
+
+fn Review.dismiss_irrelevant(edit self) {
+  claim @condition == old @condition and @answers == old @answers
+  claim every id in 0..@is_needed.size { (old @is_needed)[id] or not @is_needed[id] }
+
+  for id in 0..@answers.size {
+    if @is_needed[id] and not decisions.may_matter(@condition, @answers, id) {
+      @is_needed[id] = false
+    }
+  }
+}
+
+// Returns the decision, or none while an outstanding verdict could change it.
+pub fn Review.decision(self) -> Decision? {
+  claim if result is some(decision) { settles(@condition, @answers, decision) }
+  claim if result is none {
+    every decision: Decision { not settles(@condition, @answers, decision) }
+  }
+
+  // A review never waits for a checker that it has dismissed.
+  claim result is not none or @is_needed.has(true)
+
+  proof irrelevant_rest_settles(@condition, @answers)
+  decisions.decide(@condition, @answers)
+}
+
+// Returns a set of answers that's enough to settle the decision, with none in place of the others.
+// Where several sets would do, it prefers the checkers that come first in the policy.
+pub fn Review.settling_answers(self, decision: Decision) -> List<Verdict?> {
+  claim result.size == @answers.size
+  claim every id in 0..result.size { result[id] is none or result[id] == @answers[id] }
+  claim if settles(@condition, @answers, decision) { settles(@condition, result, decision) }
+
+  var kept = copy @answers
+  for id in reverse 0..kept.size {
+    invariant kept.size == @answers.size
+    invariant every at in 0..kept.size { kept[at] is none or kept[at] == @answers[at] }
+    invariant if settles(@condition, @answers, decision) { settles(@condition, kept, decision) }
+
+    var without = copy kept
+    without[id] = none
+    if decisions.decide(@condition, without) == decision { kept = without }
+  }
+
+  kept
+}
+
+proof fn irrelevance_lasts(
+  condition: Condition,
+  answers: [Verdict?],
+  id: CheckerId,
+  verdict: Verdict,
+) {
+  require id < answers.size, answers[id] is none
+
+  claim every other in 0..answers.size {
+    if is_irrelevant(condition, answers, other) {
+      is_irrelevant(condition, answers.with_item_at(id, verdict), other)
+    }
+  }
+
+  prove every verdicts: List<Verdict> {
+    if could_follow(verdicts, answers.with_item_at(id, verdict)) { could_follow(verdicts, answers) }
+  }
+}
+
+spec fn is_rest_irrelevant(condition: Condition, answers: [Verdict?]) -> Bool {
+  every id in 0..answers.size {
+    answers[id] is not none or is_irrelevant(condition, answers, id)
+  }
+}
+
+spec fn rest_unknown(answers: [Verdict?]) -> [Verdict] {
+  answers.map(answer => answer else Verdict.unknown)
+}
+
+// Checkers that are each irrelevant are also irrelevant together.
+proof fn irrelevant_rest_settles(condition: Condition, answers: [Verdict?]) {
+  claim if is_rest_irrelevant(condition, answers) {
+    settles(condition, answers, final_decision(condition, rest_unknown(answers)))
+  }
+
+  if is_rest_irrelevant(condition, answers) {
+    prove every verdicts: List<Verdict> {
+      if could_follow(verdicts, answers) {
+        final_decision(condition, verdicts) == final_decision(condition, rest_unknown(answers))
+      }
+    } by {
+      forget_in_turn(condition, answers, verdicts, answers.size)
+    }
+  }
+}
+
+// Replaces the outstanding verdicts before `end` with unknowns, one at a time.
+proof fn forget_in_turn(condition: Condition, answers: [Verdict?], verdicts: [Verdict], end: Int) {
+  require is_rest_irrelevant(condition, answers), could_follow(verdicts, answers)
+  require 0 <= end <= answers.size
+  require every id in end..answers.size { answers[id] is not none or verdicts[id] is :unknown }
+
+  claim final_decision(condition, verdicts) == final_decision(condition, rest_unknown(answers))
+  decreases end
+
+  if end == 0 {
+    prove verdicts == rest_unknown(answers)
+  } else if answers[end - 1] is none {
+    prove is_irrelevant(condition, answers, end - 1)
+    forget_in_turn(condition, answers, verdicts.with_item_at(end - 1, :unknown), end - 1)
+  } else {
+    forget_in_turn(condition, answers, verdicts, end - 1)
+  }
+}
