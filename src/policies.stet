@@ -1,0 +1,164 @@
+// Reads a policy file, which declares its checkers and then says when to accept an upload:
+//
+//     checker size  within 5s  fails with 3  runs ./size.sh 1000000
+//     accept if all of (size, any of (a, b), at least 2 of (c, d, e))
+import scan { Scanner }
+import shlex
+import time
+import ./conditions { Condition }
+
+// 0 is a pass, and shells use 126 and up for a command that couldn't run or was killed.
+pub type FailCode = Int where 1 <= it <= 125
+
+pub data Checker {
+  name: Text,
+  timeout: Duration,
+  fail_code: FailCode,
+  program: Text,
+  arguments: List<Text>,
+}
+
+pub type Policy { pub readonly checkers: List<Checker>, pub readonly condition: Condition }
+
+// A checker, with what's needed to report that the condition left it out.
+type Declared { checker: Checker, offset: Size, is_used: Bool = false }
+
+const word_chars = ascii_set_where(c => c is 'a'..='z' | 'A'..='Z' | '0'..='9' | '_' | '-' | '.')
+
+pub fn parse(text: Str) -> Policy {
+  var input = scan.new(text, scan.Comments { line: "#" })
+  var declared = List<Declared>()
+  while input.eat_keyword("checker", word_chars) {
+    offset = next_offset(edit input)
+    checker = parse_checker(edit input)
+    if declared.any(earlier => earlier.checker.name == checker.name) {
+      fail input.error_at(offset, "there's already a checker named {checker.name}")
+    }
+
+    declared.push(Declared { checker, offset })
+  }
+
+  if not input.eat_keyword("accept", word_chars) {
+    fail input.error("expected `checker` or `accept if`")
+  }
+
+  expect_words(edit input, "if")
+  start = next_offset(edit input)
+  condition = parse_condition(edit input, edit declared) catch TooDeep(_) {
+    fail input.error_at(start, "the condition is nested too deeply")
+  }
+
+  input.expect_end()
+
+  // Such a checker would never run, while the policy's author believes that it does.
+  if declared.first_where(each => not each.is_used) is some(unused) {
+    fail input.error_at(unused.offset, "the condition never mentions {unused.checker.name}")
+  }
+
+  Policy { checkers: declared.map(each => each.checker), condition }
+}
+
+fn parse_checker(edit input: Scanner) -> Checker {
+  name = input.eat_word(word_chars)
+  if name.is_empty() { fail input.error("expected the checker's name") }
+
+  expect_words(edit input, "within")
+  timeout_offset = next_offset(edit input)
+  timeout = time.parse_duration(input.eat_word(word_chars))
+    else fail input.error_at(timeout_offset, "expected a time limit, such as 30s")
+  if timeout <= 0s {
+    fail input.error_at(timeout_offset, "the time limit has to be above zero")
+  }
+
+  expect_words(edit input, "fails with")
+  code_offset = next_offset(edit input)
+  fail_code = parse_fail_code(input.eat_word(word_chars))
+    else fail input.error_at(code_offset, "expected an exit code from 1 to 125")
+
+  expect_words(edit input, "runs")
+  (program, arguments) = parse_command(edit input)
+  Checker { name, timeout, fail_code, program, arguments }
+}
+
+const shell_operators: List<Text> = ["|", "||", "&&", "&", ";", "<", ">", ">>"]
+
+// Reads the rest of the line, which is quoted as for a shell but isn't run by one.
+fn parse_command(edit input: Scanner) -> (Text, List<Text>) {
+  start = input.offset()
+  line = input.eat_until('\n').trim_suffix("\r")
+  words = shlex.split(line, skip_comments: true)
+    else fail input.error_at(start, "the command has an unfinished quote or escape")
+
+  // In "unpack | scan", the scan would never run, and unpacking alone could count as a pass.
+  if shell_operators.any(operator => words.has(operator) and line.words().has(operator)) {
+    fail input.error_at(start, "no shell runs this command, so write sh -c '...' to use one")
+  }
+
+  [program, ..] = words else fail input.error_at(start, "expected a command")
+  (program, copy words[1..])
+}
+
+fn parse_fail_code(word: Str) -> FailCode? { FailCode.of(try word.parse_digits(10)) }
+
+fn parse_condition(edit input: Scanner, edit declared: List<Declared>) -> Condition {
+  max_depth 1000
+
+  start = next_offset(edit input)
+  word = input.eat_word(word_chars)
+  if word is "all" | "any" and input.eat_keyword("of", word_chars) {
+    parts = parse_parts(edit input, edit declared)
+    return :at_least(if word == "all" { parts.size } else { 1 }, parts)
+  }
+
+  if word == "at" and input.eat_keyword("least", word_chars) {
+    count_offset = next_offset(edit input)
+    needed = input.eat_word(word_chars).parse_digits(10)
+      else fail input.error_at(count_offset, "expected a number")
+    expect_words(edit input, "of")
+    parts = parse_parts(edit input, edit declared)
+    if not (1 <= needed <= parts.size) {
+      fail input.error_at(count_offset, "expected a number from 1 to {parts.size}")
+    }
+
+    return :at_least(Size(needed), parts)
+  }
+
+  if word.is_empty() {
+    fail input.error("expected a checker, `all of`, `any of` or `at least`")
+  }
+
+  id = declared.find_where(each => each.checker.name == word)
+    else fail input.error_at(start, "there's no checker named {word}")
+  declared[id].is_used = true
+  :checker(id)
+}
+
+// Reads a list of one or more conditions, in parentheses.
+fn parse_parts(edit input: Scanner, edit declared: List<Declared>) -> List<Condition> {
+  input.expect_token("(")
+  var parts = List<Condition>()
+  loop {
+    start = next_offset(edit input)
+    part = parse_condition(edit input, edit declared)
+
+    // Otherwise "at least 2 of (a, a)" would take one checker's word for two.
+    if parts.has(part) { fail input.error_at(start, "this is already in the list") }
+    parts.push(part)
+
+    has_comma = input.eat_token(",")
+    if input.eat_token(")") { return parts }
+    if not has_comma { fail input.error("expected `,` or `)`") }
+  }
+}
+
+fn expect_words(edit input: Scanner, phrase: Str) {
+  start = next_offset(edit input)
+  for word in phrase.words() {
+    if not input.eat_keyword(word, word_chars) { fail input.error_at(start, "expected `{phrase}`") }
+  }
+}
+
+fn next_offset(edit input: Scanner) -> Size {
+  _ = input.skip_to_token()
+  input.offset()
+}

@@ -1,0 +1,85 @@
+const every_part = """
+  # A comment.
+  checker size within 1m30s fails with 3 runs ./size.sh 'two words' "#1"  # Another.
+  checker a    within 1.5s  fails with 1 runs a
+  checker all  within 1s    fails with 1 runs b
+
+  accept if all of (
+    size,
+    any of (a, all),  # A checker may have a keyword's name.
+    at least 2 of (size, a, all),
+  )
+  """
+
+test "a policy with every part is read, with either kind of line ending" {
+  policy = parse(every_part.replace("\n", each("\n", "\r\n")))
+  expect policy.checkers[0] == Checker {
+    name: "size",
+    timeout: 90s,
+    fail_code: 3,
+    program: "./size.sh",
+    arguments: ["two words", "#1"],
+  }
+
+  expect policy.checkers[1]
+    == Checker { name: "a", timeout: 1500ms, fail_code: 1, program: "a", arguments: [] }
+  expect policy.condition == :at_least(3, [
+    :checker(0),
+    :at_least(1, [:checker(1), :checker(2)]),
+    :at_least(2, [:checker(0), :checker(1), :checker(2)]),
+  ])
+}
+
+fn problem(text: Str) -> Text {
+  _ = parse(text) catch scan.ParseError(e) { return "{e.line}:{e.column}: {e.message}" }
+  "none"
+}
+
+test "a mistake in a checker is reported where it is" {
+  expect problem("") == "1:1: expected `checker` or `accept if`"
+  expect problem("checker (") == "1:9: expected the checker's name"
+  expect problem("checker a runs x") == "1:11: expected `within`"
+  expect problem("checker a within soon") == "1:18: expected a time limit, such as 30s"
+  expect problem("checker a within {each("0s", "-1s")}")
+    == "1:18: the time limit has to be above zero"
+  expect problem("checker a within 1s runs x") == "1:21: expected `fails with`"
+  expect problem("checker a within 1s fails with {each("0", "126", "x")} runs x")
+    == "1:32: expected an exit code from 1 to 125"
+  expect problem("checker a within 1s fails with 1 runs\naccept if a") == "1:38: expected a command"
+  expect problem("checker a within 1s fails with 1 runs 'x\naccept if a")
+    == "1:38: the command has an unfinished quote or escape"
+  expect problem("checker a within 1s fails with 1 runs x\n".repeat(2))
+    == "2:9: there's already a checker named a"
+}
+
+test "a pipeline has to ask for a shell" {
+  start = "checker a within 1s fails with 1 runs"
+  expect problem("{start} x {each("|", "&&", ">")} y\naccept if a")
+    == "1:38: no shell runs this command, so write sh -c '...' to use one"
+  expect problem("{start} {each("sh -c 'x | y'", "tr -d '|'")}\naccept if a") == "none"
+}
+
+fn problem_in(condition: Str) -> Text {
+  problem(
+    "checker a within 1s fails with 1 runs x\nchecker b within 1s fails with 1 runs y\naccept if\n{condition}"
+  )
+}
+
+test "a condition that can't be what its author meant is refused" {
+  expect problem_in("a") == "2:9: the condition never mentions b"
+  expect problem_in("all of (a, c)") == "4:12: there's no checker named c"
+  expect problem_in("all of ()") == "4:9: expected a checker, `all of`, `any of` or `at least`"
+  expect problem_in("all of (a b)") == "4:11: expected `,` or `)`"
+  expect problem_in("at least {each(0, 3)} of (a, b)") == "4:10: expected a number from 1 to 2"
+  expect problem_in("at least two of (a, b)") == "4:10: expected a number"
+  expect problem_in("at least 2 of (a, a, b)") == "4:19: this is already in the list"
+  expect problem_in("a b").starts_with("4:3: ")
+  expect problem_in("all of (".repeat(5000)) == "4:1: the condition is nested too deeply"
+}
+
+test "a damaged policy is read or refused, and never panics" (position: u16, new_byte: u8?) {
+  var damaged = copy every_part.bytes
+  index = Int(position) % damaged.size
+  if new_byte is some(byte) { damaged[index] = byte } else { damaged.truncate(index) }
+  _ = problem(damaged.utf8_lossy())
+}
