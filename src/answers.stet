@@ -1,0 +1,44 @@
+// What a checker's run amounts to.
+import exec { ExitStatus }
+import printf
+import ./decisions { Verdict }
+import ./policies { Checker }
+
+// The detail is safe to print. It's the checker's own remark, or else why the verdict is unknown.
+pub data Answer { verdict: Verdict, detail: Text }
+
+pub fn answer_of(checker: Checker, status: ExitStatus, remark: Remark) -> Answer {
+  claim (result.verdict is :pass) == (status is :exited(0))
+  claim (result.verdict is :fail) == (status is :exited(code) and code == checker.fail_code)
+
+  match status {
+    :exited(0) => Answer { verdict: :pass, detail: remark.text() }
+    :exited(code) if code == checker.fail_code => Answer { verdict: :fail, detail: remark.text() }
+    :exited(code) => unknown("exited with code {code}")
+    :killed(signal) => unknown("killed by signal {signal}")
+    :timed_out => unknown("timed out after {checker.timeout}")
+    :needs_terminal => unknown("tried to use the terminal")
+    :not_runnable => unknown("couldn't start: it isn't a program")
+    :failed(reason) => unknown("couldn't start: {reason}")
+    :too_large | :canceled => unknown("was interrupted")
+  }
+}
+
+fn unknown(reason: Str) -> Answer { Answer { verdict: :unknown, detail: reason } }
+
+const max_remark_bytes = 200
+
+// The start of a checker's output. The rest is dropped, so a chatty checker uses no more memory.
+pub type Remark { bytes: List<u8> = [] } where bytes.size <= max_remark_bytes
+
+pub fn Remark.new() -> Remark { Remark {} }
+
+pub fn Remark.add(edit self, output: [u8]) {
+  @bytes.extend(output.first_items(max_remark_bytes - @bytes.size))
+}
+
+// Returns the first line. It may quote the upload, so it mustn't be able to control a terminal.
+fn Remark.text(self) -> Text {
+  (line, _) = @bytes.cut('\n')
+  printf.replace_control_chars(line.trim_partial_char().trim().utf8_lossy())
+}

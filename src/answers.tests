@@ -1,0 +1,27 @@
+fn answer(status: ExitStatus, output: [Str] = []) -> Answer {
+  var remark = Remark.new()
+  for chunk in output { remark.add(chunk) }
+  answer_of(
+    Checker { name: "a", timeout: 5s, fail_code: 3, program: "a", arguments: [] },
+    status,
+    remark,
+  )
+}
+
+test "only the two agreed exit codes are verdicts" {
+  expect answer(:exited(0), ["fine"]) == Answer { verdict: :pass, detail: "fine" }
+  expect answer(:exited(3), ["too big"]) == Answer { verdict: :fail, detail: "too big" }
+  expect answer(:exited(1), ["fine"]) == unknown("exited with code 1")
+  expect answer(:killed(3)) == unknown("killed by signal 3")
+  expect answer(:timed_out) == unknown("timed out after 5s")
+  expect answer(:failed(:missing)) == unknown("couldn't start: no such file or folder")
+}
+
+test "a remark is the first line, however the output was split" {
+  expect answer(:exited(0), ["on", "e\r", "\ntwo\n"]).detail == "one"
+}
+
+test "a remark is short, whole characters, and can't control a terminal" {
+  expect answer(:exited(0), ["x", "é".repeat(500)]).detail == "x" + "é".repeat(99)
+  expect answer(:exited(3), ["a\raccept\u{1b}[K"]).detail == "a\u{fffd}accept\u{fffd}[K"
+}
