@@ -1,0 +1,64 @@
+// The upload as it arrives. It's kept in a file, so that each checker can read the same bytes at
+// its own pace, and a slow one neither holds up the others nor fills memory.
+import file_changes
+import io
+
+pub const chunk_bytes = 64 << 10
+
+// What one read of the upload's source gave.
+pub type Arrival = bytes(List<u8>) | end | failure(io.Error)
+
+pub fn read_next(edit source: io.Reader) -> Arrival {
+  chunk = source.next() catch e { return :failure(e) }
+  if chunk is some(bytes) { :bytes(bytes) } else { :end }
+}
+
+// What a checker gets next.
+pub type Piece = bytes(List<u8>) | not_yet | end
+
+pub type UploadError = unreadable(io.Error) | not_stored(io.Error)
+
+UploadError is Shown {
+  fn text(self) -> LogLine {
+    match self {
+      :unreadable(e) => "can't read the upload: {e}"
+      :not_stored(e) => "can't keep a temporary copy of the upload: {e}"
+    }
+  }
+}
+
+pub type Spool { file: io.File, size: Size = 0, is_complete: Bool = false }
+
+// The file has no name, so no checker comes across it, and it's gone however the program ends.
+pub fn Spool.new(folder: Path) -> Spool {
+  Spool { file: file_changes.create_unnamed(folder) catch e { fail UploadError.not_stored(e) } }
+}
+
+pub fn Spool.add(edit self, arrival: Arrival) {
+  claim @is_complete == (old @is_complete or arrival is :end)
+
+  match arrival {
+    :bytes(bytes) => {
+      @file.write_at(@size, bytes) catch e { fail UploadError.not_stored(e) }
+      @size += bytes.size
+    }
+    :end => @is_complete = true
+    :failure(e) => fail UploadError.unreadable(e)
+  }
+}
+
+pub fn Spool.piece_at(self, offset: Size) -> Piece {
+  require offset <= @size
+
+  claim if succeeds { (result is :end) == (@is_complete and offset == @size) }
+
+  if offset == @size {
+    return if @is_complete { :end } else { :not_yet }
+  }
+
+  bytes = @file.read_exact(offset, min(@size - offset, chunk_bytes)) catch e {
+    fail UploadError.not_stored(e)
+  }
+
+  :bytes(bytes else fail UploadError.not_stored(@file.error(:changed)))
+}
