@@ -1,0 +1,175 @@
+// The event loop. It runs the checkers side by side, feeds them the upload as it arrives, and stops
+// each one when the review no longer needs it.
+import children { Children }
+import exec
+import io
+import queue
+import tasks
+import ./answers { Answer, Remark }
+import ./conditions { CheckerId }
+import ./policies { Policy }
+import ./reports { Report, Row }
+import ./reviews { Review }
+import ./uploads { Arrival, Spool }
+
+// Checkers run in `working`. The upload is spooled on the disk that holds `temporary`.
+pub data Folders { working: Path, temporary: Path }
+
+// A review that was canceled before it reached a decision.
+pub data Interrupted {}
+
+// Where a checker's input stands.
+type Input =
+  | caught_up  // It has been sent all that has arrived.
+  | full       // It has to read some before it can be sent more.
+  | closed     // It has had the whole upload, or wants no more, or was stopped.
+
+type Run { sent: Size = 0, input: Input = :closed, remark: Remark, answer: Answer? = none }
+
+type Runner {
+  policy: Policy,
+  review: Review,
+  spool: Spool,
+  processes: Children<CheckerId>,
+  runs: List<Run>,
+}
+
+type Arrivals = concurrent fn(take queue.Request<Arrival>) -> queue.Response<Arrival>
+
+// Reviews one upload. However this ends, every checker is gone by then.
+pub fn review(policy: Policy, take source: io.Reader, folders: Folders) -> Report {
+  var runner = Runner {
+    policy,
+    review: Review.new(policy.condition, policy.checkers.size),
+    spool: Spool.new(folders.temporary),
+    processes: Children.new(4 * uploads.chunk_bytes),
+    runs: List.filled(policy.checkers.size, Run { remark: Remark.new() }),
+  }
+
+  // The source has a task of its own, so that a stalled upload delays no verdict and no timeout.
+  var reader = source
+  report = queue.Queue<Arrival>.new(4).with_handle(
+    arrivals => tasks.cancel_when_with(
+      edit reader,
+      () => runner.run(folders, arrivals),
+      (edit from) => forward(edit from, arrivals),
+    )
+  ) catch e {
+    runner.processes.stop_all()
+    fail e
+  }
+
+  runner.processes.stop_all()
+  report
+}
+
+// Passes on what the source gives, and then waits to be canceled.
+fn forward(edit source: io.Reader, arrivals: Arrivals) {
+  loop {
+    arrival = uploads.read_next(edit source)
+    has_more = arrival is :bytes(_)
+    if not (queue.put(arrivals, arrival) and has_more) { break }
+  }
+
+  _ = tasks.sleep(forever)
+}
+
+fn Runner.run(edit self, folders: Folders, arrivals: Arrivals) -> Report {
+  for id in 0..@runs.size {
+    if @review.is_needed[id] { @start(id, folders) }
+  }
+
+  while tasks.yield_now() {
+    for id in 0..@runs.size { @feed(id) }
+
+    // The upload is only read as fast as the fastest checker takes it.
+    if @runs.any(run => run.input is :caught_up) {
+      _ = tasks.race(() => @processes.wait(), () => queue.wait_for_item(arrivals))
+      if queue.try_pop(arrivals) is :ok(arrival) { @spool.add(arrival) }
+    } else {
+      @processes.wait()
+    }
+
+    // A checker that ends during a cancel may have been hit by the same signal.
+    if tasks.is_canceled() { break }
+    while @processes.next() is some(event) { @handle(event) }
+    if not @review.is_needed.has(true) { return @report() }
+  }
+
+  fail Interrupted {}
+}
+
+fn Runner.start(edit self, id: CheckerId, folders: Folders) {
+  checker = @policy.checkers[id]
+  options = exec.Start {
+    input: :pipe,
+    output: :pipe,
+    error: :inherit,
+    folder: folders.working,
+    // Whatever the checker starts ends with it, even a process that has left its group.
+    group: :tree(0s),
+  }
+
+  started = exec.start(exec.any_program(checker.program, checker.arguments), options)
+
+  // With no grace period, a stopped checker can't run on and take part of an upload for all of it.
+  if not @processes.add(id, started, checker.timeout, exec.StopOptions { grace: 0s }) {
+    panic("each checker is started once")
+  }
+
+  @runs[id].input = :caught_up
+}
+
+// Sends a checker as much of the upload as it has room for.
+fn Runner.feed(edit self, id: CheckerId) {
+  edit run = @runs[id]
+  while run.input is :caught_up {
+    match @spool.piece_at(run.sent) {
+      :bytes(bytes) => match @processes.send(id, bytes) {
+        :queued => run.sent += bytes.size
+        :full => run.input = :full
+        :closed => run.input = :closed
+      }
+      :not_yet => return
+      :end => {
+        @processes.close(id)
+        run.input = :closed
+      }
+    }
+  }
+}
+
+fn Runner.handle(edit self, event: children.Event<CheckerId>) {
+  match event {
+    :writable(id) => if @runs[id].input is :full { @runs[id].input = :caught_up }
+    :output(id, bytes) => @runs[id].remark.add(bytes)
+    :error(_, _) => panic("a checker's errors aren't piped")
+    :exited(id, result) => if @review.is_needed[id] { @record(id, result.status) }
+  }
+}
+
+fn Runner.record(edit self, id: CheckerId, status: exec.ExitStatus) {
+  answer = answers.answer_of(@policy.checkers[id], status, @runs[id].remark)
+  was_needed = copy @review.is_needed
+  @review.record(id, answer.verdict)
+  @runs[id].answer = answer
+
+  for other, edit run in @runs {
+    if was_needed[other] and not @review.is_needed[other] {
+      @processes.stop(other)
+      run.input = :closed
+    }
+  }
+}
+
+fn Runner.report(self) -> Report {
+  decision = @review.decision() else panic("a review that needs no checker has a decision")
+  settling = @review.settling_answers(decision)
+  rows = List.filled_by(@runs.size, id => Row {
+    name: @policy.checkers[id].name,
+    answer: @runs[id].answer,
+    is_settling: settling[id] is not none,
+  })
+
+  Report { decision, rows }
+}
