@@ -1,6 +1,8 @@
 // These tests run the real main on a simulated machine, with scripted checkers and simulated time.
 import exec { Script }
-import server/scenarios { CommandResult, run_command, start_command }
+import server/scenarios { CommandResult, run_command, start_command, wait }
+import ./decisions { Verdict }
+import ./model
 
 // Each checker runs the program of its own name, and has a minute.
 fn policy(names: Str, condition: Str) -> Text {
@@ -63,5 +65,95 @@ test "a bad policy or a missing file gives no decision, and starts nothing" with
     }
 
     expect run_command("").exit_code == 2
+  })
+}
+
+test "a checker is stopped once it can't matter, while the review goes on" with scenarios {
+  with_policy("a b c", "all of (any of (a, b), c)", () => {
+    Exec.register("a", Script { steps: [:sleep(10s)] })
+    Exec.register("b", Script { steps: [:sleep(1h)], ignores_signals: true })
+    Exec.register("c", Script { steps: [:sleep(30s)] })
+    process = start_command("policy app")
+    wait(9s)
+    expect Exec.signals.is_empty()
+
+    wait(2s)
+    expect Exec.signals.has(:kill) and process.exit_code() is none
+    expect process.wait_for_exit(20s) == 0
+    expect process.stdout() == "accept\nsettled by:\n  a  pass\n  c  pass\nnot needed:\n  b\n"
+  })
+}
+
+test "a checker that could never matter isn't started" with scenarios {
+  with_policy("a b", "any of (a, all of (a, b))", () => {
+    Exec.register("a", Script {})
+    expect run_command("policy app").stdout == "accept\nsettled by:\n  a  pass\nnot needed:\n  b\n"
+    expect Exec.calls.count(words => words == ["b"]) == 0
+  })
+}
+
+test "a stalled upload times out the checkers that are waiting for it" with scenarios {
+  with_policy("a", "a", () => {
+    Exec.register("a", Script { steps: [:read_to_end] })
+    process = start_command("policy")
+    process.type_text("head\n")
+    expect process.wait_for_exit(61s) == 3
+    expect process.stdout() == "human review\nsettled by:\n  a  unknown  timed out after 60s\n"
+  })
+}
+
+// What a scripted checker does, and the verdict that the spec gives it.
+table Behavior       | verdict: Verdict {
+  passes_at_once     | :pass
+  passes_on_the_head | :pass
+  passes_at_the_end  | :pass
+  fails_on_the_head  | :fail
+  fails_at_the_end   | :fail
+  crashes            | :unknown
+  hangs              | :unknown
+  is_not_a_program   | :unknown
+}
+
+table script_for(behavior: Behavior, delay: Duration) -> Script {
+  :passes_at_once     | _ => Script {}
+  :passes_on_the_head | _ => Script { steps: [:read_until("head"), :sleep(delay)] }
+  :passes_at_the_end  | _ => Script { steps: [:sleep(delay), :read_to_end] }
+  :fails_on_the_head  | _ => Script { code: 3, steps: [:read_until("head"), :sleep(delay)] }
+  :fails_at_the_end   | _ => Script { code: 3, steps: [:sleep(delay), :read_to_end] }
+  :crashes            | _ => Script { code: 1, steps: [:sleep(delay)] }
+  :hangs              | _ => Script { steps: [:sleep(1h)] }
+  :is_not_a_program   | _ => Script { runnable: false }
+}
+
+const tangled = "at least 2 of (a, any of (b, all of (c, d)), at least 2 of (a, c, e))"
+
+test "whatever checkers do, and in whatever order, the decision is the model's" (
+  behaviors: [Behavior; 5],
+  delays: [u8; 5],
+) with scenarios {
+  condition = policies.parse(policy("a b c d e", tangled)).condition
+  expected = model.decision_after_all(condition, behaviors.map(behavior => behavior.verdict))
+  with_policy("a b c d e", tangled, () => {
+    // There are only three delays, so that checkers often end together.
+    for id, name in ["a", "b", "c", "d", "e"] {
+      Exec.register(name, script_for(behaviors[id], 1s * Int(delays[id] % 3)))
+    }
+
+    expect run_command("policy app").exit_code == exit_code(expected)
+  })
+}
+
+test "no fault of the machine turns a rejection into an acceptance, or the reverse" (is_bad: Bool)
+    with scenarios {
+  with_policy("a b", "all of (a, b)", () => {
+    Exec.register("a", Script { steps: [:read_until("head")] })
+    Exec.register("b", Script {
+      code: if is_bad { 3 } else { 0 },
+      steps: [:read_to_end, :stdout("done")],
+    })
+
+    result = simulate(() => run_command("policy app"))
+    expect result.exit_code != if is_bad { 0 } else { 1 }
+    expect not result.stdout.starts_with(if is_bad { "accept" } else { "reject" })
   })
 }
