@@ -2,12 +2,13 @@
 import cli
 import io
 import scan
+import sockets
 import system
 import ./decisions { Decision }
 import ./policies { Policy }
 import ./reports { Report }
 import ./runner
-import ./uploads { UploadError }
+import ./uploads { Spool, UploadError }
 
 // Streams an upload to a policy's checkers, and stops each one when it can no longer affect the
 // decision. Exits with 0 to accept, 1 to reject, 3 for human review, and 2 if there's no decision.
@@ -28,9 +29,14 @@ table exit_code(decision: Decision) -> u8 {
 fn give_up(reason: LogLine) -> u8 { io.report(2, "enough: {reason}") }
 
 fn review(policy: Policy, options: Options) -> Report {
-  source = io.reader_or_stdin(options.upload?.path()) catch e { fail UploadError.unreadable(e) }
+  var source = io.reader_or_stdin(options.upload?.path()) catch e { fail UploadError.unreadable(e) }
   working: Path = "{options.policy.setting().parent_folder()}"
-  runner.review(policy, source, runner.Folders { working, temporary: io.temp_folder() })
+
+  // Checkers are killed as a matter of course, so they can't be left to remove their own files.
+  io.with_temp_folder(scratch => {
+    folders = runner.Folders { working, scratch: io.real_path(scratch) }
+    runner.review(policy, edit source, Spool.new(scratch), folders)
+  })
 }
 
 fn run(options: Options) -> u8 {
@@ -45,6 +51,7 @@ fn run(options: Options) -> u8 {
   report = review(policy, options) catch e {
     return match e {
       UploadError(cause) => give_up("{cause}")
+      io.Error(cause) => give_up("can't make a temporary folder: {cause}")
       runner.Interrupted(_) => give_up("interrupted before a decision")
     }
   }
@@ -55,5 +62,9 @@ fn run(options: Options) -> u8 {
 
 fn main() -> u8 {
   options = cli.read<Options>("enough") catch e { return cli.report(e) }
-  run(options)
+
+  // A signal cancels the review, which then stops its checkers and removes their files.
+  (code, received) = sockets.until_signal([:int, :term, :hup], 15s, () => run(options))
+  if received is some(signal) { Signals.exit_with_signal(signal) }
+  code
 }

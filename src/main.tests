@@ -157,3 +157,15 @@ test "no fault of the machine turns a rejection into an acceptance, or the rever
     expect not result.stdout.starts_with(if is_bad { "accept" } else { "reject" })
   })
 }
+
+test "a signal stops the checkers, and gives no decision" with scenarios {
+  with_policy("a", "a", () => {
+    Exec.register("a", Script { steps: [:sleep(1h)] })
+    process = start_command("policy app")
+    wait(1s)
+    process.signal(:term)
+    expect process.wait_for_exit(1s) == 143
+    expect process.stdout() == "" and Exec.signals.has(:kill)
+    expect process.stderr() == "enough: interrupted before a decision\n"
+  })
+}

@@ -12,8 +12,8 @@ import ./reports { Report, Row }
 import ./reviews { Review }
 import ./uploads { Arrival, Spool }
 
-// Checkers run in `working`. The upload is spooled on the disk that holds `temporary`.
-pub data Folders { working: Path, temporary: Path }
+// Checkers run in `working`, and get the absolute path `scratch` as their TMPDIR.
+pub data Folders { working: Path, scratch: Text }
 
 // A review that was canceled before it reached a decision.
 pub data Interrupted {}
@@ -37,20 +37,24 @@ type Runner {
 type Arrivals = concurrent fn(take queue.Request<Arrival>) -> queue.Response<Arrival>
 
 // Reviews one upload. However this ends, every checker is gone by then.
-pub fn review(policy: Policy, take source: io.Reader, folders: Folders) -> Report {
+pub fn review(
+  policy: Policy,
+  edit source: io.Reader,
+  take spool: Spool,
+  folders: Folders,
+) -> Report {
   var runner = Runner {
     policy,
     review: Review.new(policy.condition, policy.checkers.size),
-    spool: Spool.new(folders.temporary),
+    spool,
     processes: Children.new(4 * uploads.chunk_bytes),
     runs: List.filled(policy.checkers.size, Run { remark: Remark.new() }),
   }
 
   // The source has a task of its own, so that a stalled upload delays no verdict and no timeout.
-  var reader = source
   report = queue.Queue<Arrival>.new(4).with_handle(
     arrivals => tasks.cancel_when_with(
-      edit reader,
+      edit source,
       () => runner.run(folders, arrivals),
       (edit from) => forward(edit from, arrivals),
     )
@@ -106,6 +110,7 @@ fn Runner.start(edit self, id: CheckerId, folders: Folders) {
     output: :pipe,
     error: :inherit,
     folder: folders.working,
+    settings: [exec.any_env("TMPDIR", folders.scratch)],
     // Whatever the checker starts ends with it, even a process that has left its group.
     group: :tree(0s),
   }
