@@ -1,4 +1,4 @@
-// enough POLICY [UPLOAD]
+// enough [--size BYTES] POLICY [UPLOAD]
 import cli
 import io
 import scan
@@ -15,9 +15,12 @@ import ./uploads { Spool, UploadError }
 data Options {
   policy: cli.File,         // the checkers, and when to accept
   upload: cli.FileOrDash?,  // the upload, if it isn't on standard input
+  size: Size?,              // give no checker the end of the upload unless it has this many bytes
 }
 
-Options is cli.Cli { policy as "POLICY", upload as "UPLOAD" }
+Options is cli.Cli {
+  policy as "POLICY", upload as "UPLOAD", size as "--size BYTES"
+}
 
 table exit_code(decision: Decision) -> u8 {
   :accept       => 0
@@ -30,12 +33,12 @@ fn give_up(reason: LogLine) -> u8 { io.report(2, "enough: {reason}") }
 
 fn review(policy: Policy, options: Options) -> Report {
   var source = io.reader_or_stdin(options.upload?.path()) catch e { fail UploadError.unreadable(e) }
-  working: Path = "{options.policy.setting().parent_folder()}"
 
   // Checkers are killed as a matter of course, so they can't be left to remove their own files.
   io.with_temp_folder(scratch => {
+    working: Path = "{options.policy.setting().parent_folder()}"
     folders = runner.Folders { working, scratch: io.real_path(scratch) }
-    runner.review(policy, edit source, Spool.new(scratch), folders)
+    runner.review(policy, edit source, Spool.new(scratch, options.size), folders)
   })
 }
 

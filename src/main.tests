@@ -169,3 +169,17 @@ test "a signal stops the checkers, and gives no decision" with scenarios {
     expect process.stderr() == "enough: interrupted before a decision\n"
   })
 }
+
+test "an upload that isn't the size that was announced gets no decision" with scenarios {
+  with_policy("a", "a", () => {
+    Exec.register("a", Script { steps: [:read_to_end] })
+    expect run_command("policy --size 4", input: "1234").exit_code == 0
+    expect run_command("policy --size 0", input: "").exit_code == 0
+    expect run_command("policy --size 5", input: "1234")
+      == CommandResult { exit_code: 2, stderr: "enough: the upload ended after 4 of 5 bytes\n" }
+    expect run_command("policy --size 3", input: "1234") == CommandResult {
+      exit_code: 2,
+      stderr: "enough: the upload has more than the 3 bytes that were expected\n",
+    }
+  })
+}

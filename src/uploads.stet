@@ -16,33 +16,54 @@ pub fn read_next(edit source: io.Reader) -> Arrival {
 // What a checker gets next.
 pub type Piece = bytes(List<u8>) | not_yet | end
 
-pub type UploadError = unreadable(io.Error) | not_stored(io.Error)
+pub type UploadError =
+  | unreadable(io.Error)
+  | not_stored(io.Error)
+  | too_short(received: Size, expected: Size)
+  | too_long(expected: Size)
 
 UploadError is Shown {
   fn text(self) -> LogLine {
     match self {
       :unreadable(e) => "can't read the upload: {e}"
       :not_stored(e) => "can't keep a temporary copy of the upload: {e}"
+      :too_short(received, expected) => "the upload ended after {received} of {expected} bytes"
+      :too_long(expected) => "the upload has more than the {expected} bytes that were expected"
     }
   }
 }
 
-pub type Spool { file: io.File, size: Size = 0, is_complete: Bool = false }
+// A pipe whose writer died looks finished, so only `expected_size` can tell that it was cut short.
+pub type Spool { file: io.File, expected_size: Size?, size: Size = 0, is_complete: Bool = false }
+  claim if @is_complete and @expected_size is some(expected) { @size == expected }
 
 // The file has no name, so no checker comes across it, and it's gone however the program ends.
-pub fn Spool.new(folder: Path) -> Spool {
-  Spool { file: file_changes.create_unnamed(folder) catch e { fail UploadError.not_stored(e) } }
+pub fn Spool.new(folder: Path, expected_size: Size? = none) -> Spool {
+  file = file_changes.create_unnamed(folder) catch e { fail UploadError.not_stored(e) }
+  Spool { file, expected_size }
 }
 
 pub fn Spool.add(edit self, arrival: Arrival) {
-  claim @is_complete == (old @is_complete or arrival is :end)
+  require not @is_complete
+
+  claim @is_complete == (succeeds and arrival is :end)
 
   match arrival {
     :bytes(bytes) => {
+      if @expected_size is some(expected) and bytes.size > expected - @size {
+        fail UploadError.too_long(expected)
+      }
+
       @file.write_at(@size, bytes) catch e { fail UploadError.not_stored(e) }
       @size += bytes.size
     }
-    :end => @is_complete = true
+    :end => {
+      if @expected_size is some(expected) and @size != expected {
+        fail UploadError.too_short(@size, expected)
+      }
+
+      @is_complete = true
+    }
     :failure(e) => fail UploadError.unreadable(e)
   }
 }
