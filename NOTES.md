@@ -11,3 +11,14 @@
 4. Every checker gets the same upload, in order and for as long as it reads, whatever the others do. None sees its input end before the upload has.
 5. The verdicts that I'm told settled the decision are enough to settle it, and none of them is spare.
 6. When the program has ended, nothing that a checker started is still running.
+
+## Other rules
+- A checker's time limit runs from its start, and includes any time that it waits for the upload.
+- A checker that could never matter isn't started, and is listed as not needed.
+- Human review can be an early decision too, once no outstanding verdict could lead to anything else.
+- Where several sets of verdicts would settle the decision, the report prefers checkers that come first in the policy. The other verdicts are under "also answered", and which those are depends on timing.
+- What has been read of the upload is kept in a nameless file in $TMPDIR, so there has to be room for it. It's read a little ahead of the fastest checker, and no further than the decision, so a program that's piping it in may get SIGPIPE.
+- If the upload can't be read or stored, or is found not to match `--size`, the checkers are killed and there's no decision. A decision that's settled before then stands.
+- Checkers get a private TMPDIR, which is removed at the end. They write errors to the program's standard error. A remark is cut at 200 bytes, and its control characters are replaced.
+- SIGINT, SIGTERM and SIGHUP stop the checkers, and end the program by that signal with no decision. SIGKILL ends the checkers too, but leaves their TMPDIR, and they may see their input end just before they die.
+- A policy is refused if it never mentions one of its checkers, repeats an item within a list, asks for at least 0 or for more than a list has, has a bare shell operator such as `|` in a command, or nests about 1,000 deep.

@@ -1,0 +1,5 @@
+name: Torch
+license: MIT
+permission: camera
+
+A light, with one banner.
