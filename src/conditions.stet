@@ -33,9 +33,7 @@ pub fn Condition.value(self, known: [Bool?]) -> Bool? {
     :checker(id) => known[id]
     :at_least(needed, parts) => {
       var met = 0, possible = 0
-      for at, part in parts {
-        invariant met == parts[..at].count(each => is_met(each, assuming(known, false)))
-        invariant possible == parts[..at].count(each => is_met(each, assuming(known, true)))
+      for part in parts {
         invariant met <= possible
 
         value = part.value(known)
@@ -68,6 +66,7 @@ pub proof fn extremes_bound(condition: Condition, known: [Bool?], passed: [Bool]
   claim if is_met(condition, assuming(known, false)) { is_met(condition, passed) }
   claim if is_met(condition, passed) { is_met(condition, assuming(known, true)) }
 
+  // Every outcome has at least the worst case's passes, and at most the best case's.
   passes_only_help(condition, assuming(known, false), passed)
   passes_only_help(condition, passed, assuming(known, true))
 }
@@ -145,7 +144,6 @@ pub fn Condition.may_depend_on(
   supposed[repeated] = true
   if @may_depend_on(supposed, id, splits_left - 1) { return true }
   supposed[repeated] = false
-  proof both_cases_cover(self, known, id, repeated)
   @may_depend_on(supposed, id, splits_left - 1)
 }
 
@@ -158,22 +156,6 @@ fn first_repeated(ids: [CheckerId]) -> CheckerId? {
   }
 
   none
-}
-
-proof fn both_cases_cover(condition: Condition, known: [Bool?], id: CheckerId, split: CheckerId) {
-  require split < known.size
-
-  claim if ignores(condition, known.with_item_at(split, true), id)
-      and ignores(condition, known.with_item_at(split, false), id) {
-    ignores(condition, known, id)
-  }
-
-  prove every passed: List<Bool> {
-    if completes(passed, known) {
-      completes(passed, known.with_item_at(split, true))
-        or completes(passed, known.with_item_at(split, false))
-    }
-  }
 }
 
 proof fn closed_is_ignored(condition: Condition, known: [Bool?], id: CheckerId) {

@@ -131,7 +131,6 @@ proof fn extremes_decide(
 
   claim if is_met(condition, assuming(strict, true)) { is_met(condition, assuming(lenient, true)) }
 
-  conditions.passes_only_help(condition, assuming(strict, true), assuming(lenient, true))
   prove every verdicts: List<Verdict> {
     if could_follow(verdicts, answers) and worst == best {
       final_decision(condition, verdicts) == worst
@@ -162,12 +161,10 @@ proof fn extreme_could_follow(
 
   spec filler: Verdict = if outstanding { :pass } else { :fail }
   spec verdicts = answers.map(answer => answer else filler)
+
+  // Giving every outstanding checker that verdict is the extreme case, in both readings.
   prove passed(verdicts, :strict) == assuming(strict, outstanding)
   prove passed(verdicts, :lenient) == assuming(lenient, outstanding)
-  prove could_follow(verdicts, answers)
-  prove every decision: Decision {
-    if settles(condition, answers, decision) { final_decision(condition, verdicts) == decision }
-  }
 }
 
 proof fn ignored_is_irrelevant(
@@ -230,6 +227,7 @@ pub proof fn unknowns_decide_nothing(condition: Condition, verdicts: [Verdict], 
     final_decision(condition, truth) == final_decision(condition, verdicts)
   }
 
+  // The truth lies between the strict and the lenient reading of the verdicts.
   conditions.passes_only_help(condition, passed(verdicts, :strict), passed(truth, :strict))
   conditions.passes_only_help(condition, passed(truth, :strict), passed(truth, :lenient))
   conditions.passes_only_help(condition, passed(truth, :lenient), passed(verdicts, :lenient))

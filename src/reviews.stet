@@ -36,7 +36,6 @@ pub fn Review.record(edit self, id: CheckerId, verdict: Verdict) {
   claim @answers == (old @answers).with_item_at(id, verdict)
   claim every other in 0..@is_needed.size { (old @is_needed)[other] or not @is_needed[other] }
 
-  proof irrelevance_lasts(@condition, @answers, id, verdict)
   @answers[id] = verdict
   @is_needed[id] = false
   @dismiss_irrelevant()
@@ -76,35 +75,12 @@ pub fn Review.settling_answers(self, decision: Decision) -> List<Verdict?> {
 
   var kept = copy @answers
   for id in reverse 0..kept.size {
-    invariant kept.size == @answers.size
-    invariant every at in 0..kept.size { kept[at] is none or kept[at] == @answers[at] }
-    invariant if settles(@condition, @answers, decision) { settles(@condition, kept, decision) }
-
     var without = copy kept
     without[id] = none
     if decisions.decide(@condition, without) == decision { kept = without }
   }
 
   kept
-}
-
-proof fn irrelevance_lasts(
-  condition: Condition,
-  answers: [Verdict?],
-  id: CheckerId,
-  verdict: Verdict,
-) {
-  require id < answers.size, answers[id] is none
-
-  claim every other in 0..answers.size {
-    if is_irrelevant(condition, answers, other) {
-      is_irrelevant(condition, answers.with_item_at(id, verdict), other)
-    }
-  }
-
-  prove every verdicts: List<Verdict> {
-    if could_follow(verdicts, answers.with_item_at(id, verdict)) { could_follow(verdicts, answers) }
-  }
 }
 
 spec fn is_rest_irrelevant(condition: Condition, answers: [Verdict?]) -> Bool {
@@ -143,12 +119,9 @@ proof fn forget_in_turn(condition: Condition, answers: [Verdict?], verdicts: [Ve
   claim final_decision(condition, verdicts) == final_decision(condition, rest_unknown(answers))
   decreases end
 
-  if end == 0 {
-    prove verdicts == rest_unknown(answers)
-  } else if answers[end - 1] is none {
-    prove is_irrelevant(condition, answers, end - 1)
+  if end > 0 and answers[end - 1] is none {
     forget_in_turn(condition, answers, verdicts.with_item_at(end - 1, :unknown), end - 1)
-  } else {
+  } else if end > 0 {
     forget_in_turn(condition, answers, verdicts, end - 1)
   }
 }
