@@ -50,7 +50,8 @@ checker stubborn within 2m fails with 3 runs ./stubborn.sh
 accept if stubborn
 END
 for signal in 15 1 9; do
-  "$PROGRAM" rules/policy upload > out 2> err &
+  # Under nohup, the program would rightly go on ignoring SIGHUP.
+  env --default-signal=HUP "$PROGRAM" rules/policy upload > out 2> err &
   program=$!
   rules/await.sh 'test -e rules/daemon.pid'
   kill -$signal $program
