@@ -3,6 +3,7 @@
 ## Open questions about the spec
 - **How does a checker give its verdict?** The spec doesn't say. Here it's the exit code: 0 passes, and the policy names the one code that fails. That code has no default, because Python, Node and Java exit with 1 when they crash, and a crash has to count as unknown.
 - **Does a crash always mean human review?** Here it doesn't. An upload is accepted if the passes alone meet the policy, and rejected if the policy couldn't be met even had every unknown passed. Only what's between goes to a person.
+- **Is an answer late if the program only sees it late?** Here it is. Linux doesn't say when a process ended, so if the program is paused past a checker's limit, that checker has timed out even if it answered in time. That can send an upload to a person, but can't get one accepted or rejected.
 
 ## Rules that must always hold
 1. An early decision is the one that I'd have got by waiting for every checker, whatever they'd have said.

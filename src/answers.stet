@@ -7,22 +7,34 @@ import ./policies { Checker }
 // The detail is safe to print. It's the checker's own remark, or else why the verdict is unknown.
 pub data Answer { verdict: Verdict, detail: Text }
 
-pub fn answer_of(checker: Checker, status: ExitStatus, remark: Remark) -> Answer {
-  claim (result.verdict is :pass) == (status is :exited(0))
-  claim (result.verdict is :fail) == (status is :exited(code) and code == checker.fail_code)
+// `elapsed` runs from just before the checker was started until it was seen to have ended. The
+// system doesn't say when it really ended, so an exit that's seen late has to count as late.
+pub fn answer_of(
+  checker: Checker,
+  status: ExitStatus,
+  elapsed: Duration,
+  remark: Remark,
+) -> Answer {
+  spec is_in_time = elapsed <= checker.timeout
+  claim (result.verdict is :pass) == (is_in_time and status is :exited(0))
+  claim (result.verdict is :fail)
+    == (is_in_time and status is :exited(code) and code == checker.fail_code)
 
   match status {
+    :exited(_) if elapsed > checker.timeout => timed_out(checker)
     :exited(0) => Answer { verdict: :pass, detail: remark.text() }
     :exited(code) if code == checker.fail_code => Answer { verdict: :fail, detail: remark.text() }
     :exited(code) => unknown("exited with code {code}")
     :killed(signal) => unknown("killed by signal {signal}")
-    :timed_out => unknown("timed out after {checker.timeout}")
+    :timed_out => timed_out(checker)
     :needs_terminal => unknown("tried to use the terminal")
     :not_runnable => unknown("couldn't start: it isn't a program")
     :failed(reason) => unknown("couldn't start: {reason}")
     :too_large | :canceled => unknown("was interrupted")
   }
 }
+
+fn timed_out(checker: Checker) -> Answer { unknown("timed out after {checker.timeout}") }
 
 fn unknown(reason: Str) -> Answer { Answer { verdict: :unknown, detail: reason } }
 

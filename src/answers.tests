@@ -1,9 +1,10 @@
-fn answer(status: ExitStatus, output: [Str] = []) -> Answer {
+fn answer(status: ExitStatus, output: [Str] = [], elapsed: Duration = 1s) -> Answer {
   var remark = Remark.new()
   for chunk in output { remark.add(chunk) }
   answer_of(
     Checker { name: "a", timeout: 5s, fail_code: 3, program: "a", arguments: [] },
     status,
+    elapsed,
     remark,
   )
 }
@@ -15,6 +16,12 @@ test "only the two agreed exit codes are verdicts" {
   expect answer(:killed(3)) == unknown("killed by signal 3")
   expect answer(:timed_out) == unknown("timed out after 5s")
   expect answer(:failed(:missing)) == unknown("couldn't start: no such file or folder")
+}
+
+test "an exit that's seen after the time limit is a timeout" {
+  expect answer(:exited(0), elapsed: 5s).verdict is :pass
+  expect answer(:exited(3), elapsed: 5s).verdict is :fail
+  expect answer(:exited(each(0, 1, 3)), ["fine"], 5s + 1us) == unknown("timed out after 5s")
 }
 
 test "a remark is the first line, however the output was split" {

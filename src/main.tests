@@ -1,6 +1,6 @@
 // These tests run the real main on a simulated machine, with scripted checkers and simulated time.
 import exec { Script }
-import server/scenarios { CommandResult, run_command, start_command, wait }
+import server/scenarios { CommandResult, main_host, run_command, start_command, wait }
 import ./decisions { Verdict }
 import ./model
 
@@ -98,6 +98,17 @@ test "a stalled upload times out the checkers that are waiting for it" with scen
     process = start_command("policy")
     process.type_text("head\n")
     expect process.wait_for_exit(61s) == 3
+    expect process.stdout() == "human review\nsettled by:\n  a  unknown  timed out after 60s\n"
+  })
+}
+
+test "an answer that comes late while the program is paused is a timeout" with scenarios {
+  with_policy("a", "a", () => {
+    Exec.register("a", Script { code: each(0, 3), steps: [:sleep(61s)] })
+    process = start_command("policy app")
+    wait(1s)
+    main_host().pause(2m)
+    expect process.wait_for_exit(3m) == 3
     expect process.stdout() == "human review\nsettled by:\n  a  unknown  timed out after 60s\n"
   })
 }

@@ -24,7 +24,16 @@ type Input =
   | full       // It has to read some before it can be sent more.
   | closed     // It has had the whole upload, or wants no more, or was stopped.
 
-type Run { sent: Size = 0, input: Input = :closed, remark: Remark, answer: Answer? = none }
+type Run {
+  started_at: MonotonicTime? = none,
+  sent: Size = 0,
+  input: Input = :closed,
+  remark: Remark,
+  answer: Answer? = none,
+}
+
+// A checker's end, and when the program saw it.
+type Exit { id: CheckerId, status: exec.ExitStatus, seen_at: MonotonicTime }
 
 type Runner {
   policy: Policy,
@@ -32,6 +41,7 @@ type Runner {
   spool: Spool,
   processes: Children<CheckerId>,
   runs: List<Run>,
+  exits: Deque<Exit> = Deque(),  // These have been seen, and are yet to be recorded.
 }
 
 type Arrivals = concurrent fn(take queue.Request<Arrival>) -> queue.Response<Arrival>
@@ -80,23 +90,32 @@ fn forward(edit source: io.Reader, arrivals: Arrivals) {
 
 fn Runner.run(edit self, folders: Folders, arrivals: Arrivals) -> Report {
   for id in 0..@runs.size {
-    if @review.is_needed[id] { @start(id, folders) }
+    if @review.is_needed[id] {
+      @start(id, folders)
+      @poll()
+    }
   }
 
   while tasks.yield_now() {
     for id in 0..@runs.size { @feed(id) }
 
-    // The upload is only read as fast as the fastest checker takes it.
-    if @runs.any(run => run.input is :caught_up) {
+    if not @exits.is_empty() {
+      @poll()
+    } else if @runs.any(run => run.input is :caught_up) {
+      // The upload is only read as fast as the fastest checker takes it.
       _ = tasks.race(() => @processes.wait(), () => queue.wait_for_item(arrivals))
       if queue.try_pop(arrivals) is :ok(arrival) { @spool.add(arrival) }
     } else {
       @processes.wait()
     }
 
+    @handle_events()
+
     // A checker that ends during a cancel may have been hit by the same signal.
     if tasks.is_canceled() { break }
-    while @processes.next() is some(event) { @handle(event) }
+
+    // A verdict can take a while to work through, so the checkers are tended between any two.
+    if @exits.pop_front() is some(exit) and @review.is_needed[exit.id] { @record(exit) }
     if not @review.is_needed.has(true) { return @report() }
   }
 
@@ -115,6 +134,7 @@ fn Runner.start(edit self, id: CheckerId, folders: Folders) {
     group: :tree(0s),
   }
 
+  @runs[id].started_at = Clock.monotonic()
   started = exec.start(exec.any_program(checker.program, checker.arguments), options)
 
   // With no grace period, a stopped checker can't run on and take part of an upload for all of it.
@@ -144,17 +164,30 @@ fn Runner.feed(edit self, id: CheckerId) {
   }
 }
 
-fn Runner.handle(edit self, event: children.Event<CheckerId>) {
-  match event {
-    :writable(id) => if @runs[id].input is :full { @runs[id].input = :caught_up }
-    :output(id, bytes) => @runs[id].remark.add(bytes)
-    :error(_, _) => panic("a checker's errors aren't piped")
-    :exited(id, result) => if @review.is_needed[id] { @record(id, result.status) }
+// Looks at the checkers without waiting. An answer only counts if it's seen in time, so this has to
+// come between any two slow steps.
+fn Runner.poll(edit self) {
+  tasks.limit_waits(0s, () => @processes.wait())
+  @handle_events()
+}
+
+fn Runner.handle_events(edit self) {
+  while @processes.next() is some(event) {
+    match event {
+      :writable(id) => if @runs[id].input is :full { @runs[id].input = :caught_up }
+      :output(id, bytes) => @runs[id].remark.add(bytes)
+      :error(_, _) => panic("a checker's errors aren't piped")
+      :exited(id, result) =>
+        @exits.push_back(Exit { id, status: result.status, seen_at: Clock.monotonic() })
+    }
   }
 }
 
-fn Runner.record(edit self, id: CheckerId, status: exec.ExitStatus) {
-  answer = answers.answer_of(@policy.checkers[id], status, @runs[id].remark)
+fn Runner.record(edit self, exit: Exit) {
+  id = exit.id
+  started_at = @runs[id].started_at else panic("a checker that has ended was started")
+  elapsed = exit.seen_at - started_at
+  answer = answers.answer_of(@policy.checkers[id], exit.status, elapsed, @runs[id].remark)
   was_needed = copy @review.is_needed
   @review.record(id, answer.verdict)
   @runs[id].answer = answer

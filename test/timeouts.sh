@@ -1,0 +1,39 @@
+#!/bin/sh
+# Checks that a late answer is a timeout even if the program wasn't watching when the time ran out.
+set -e
+
+echo app > upload
+
+expect_late() {
+  [ $code = 3 ] || { echo "expected human review, but got $code: $(head -n 3 out)"; exit 1; }
+  grep -Eq "^  late +unknown  timed out after $1\$" out
+}
+
+for answer in 0 3; do
+  echo "A checker exits with $answer after its limit, while the program is paused."
+  rm -f started
+  cat > policy <<END
+checker late within 1s fails with 3 runs sh -c 'touch started; sleep 1.5; exit $answer'
+accept if late
+END
+  "$PROGRAM" policy upload > out &
+  program=$!
+  timeout 30 sh -c 'until [ -e started ]; do sleep 0.05; done'
+  kill -STOP $program
+  sleep 2
+  kill -CONT $program
+  code=0
+  wait $program || code=$?
+  expect_late 1s
+done
+
+echo "A busy program neither passes a late checker, nor times out the punctual ones."
+{
+  echo "checker late within 2s fails with 3 runs sleep 2.3"
+  seq -f 'checker c%g within 2s fails with 3 runs true' 600
+  echo "accept if all of (late, $(seq -s , -f 'c%g' 600))"
+} > policy
+code=0
+"$PROGRAM" policy upload > out || code=$?
+expect_late 2s
+[ "$(grep -c ' pass$' out)" = 600 ]
