@@ -22,4 +22,4 @@
 - If the upload can't be read or stored, or is found not to match `--size`, the checkers are killed and there's no decision. A decision that's settled before then stands.
 - Checkers get a private TMPDIR, which is removed at the end. They write errors to the program's standard error. A remark is cut at 200 bytes, and its control characters are replaced.
 - SIGINT, SIGTERM and SIGHUP stop the checkers, and end the program by that signal with no decision. SIGKILL ends the checkers too, but leaves their TMPDIR, and they may see their input end just before they die.
-- A policy is refused if it never mentions one of its checkers, repeats an item within a list, asks for at least 0 or for more than a list has, has a bare shell operator such as `|` in a command, or nests about 1,000 deep.
+- A policy is refused if it never mentions one of its checkers, repeats an item within a list, asks for at least 0 or for more than a list has, has a shell operator in a command (any of ``; & | < > ( ) ` `` that isn't quoted, escaped or in a comment), or nests about 1,000 deep.

@@ -34,7 +34,7 @@ A checker reads as much of the upload as it likes on standard input, and answers
 
 An upload is accepted if the passes alone meet the condition, and rejected if it couldn't be met even had every unknown passed. Otherwise it goes to human review.
 
-A command is quoted as for a shell, but no shell runs it. It starts in the policy's folder, with your rights and no sandbox. When it's no longer needed, it's killed with SIGKILL, along with all that it started.
+A command is quoted as for a shell, but no shell runs it, so `$HOME` and `*` aren't expanded, and an unquoted operator such as `;` or `|` is refused. It starts in the policy's folder, with your rights and no sandbox. When it's no longer needed, it's killed with SIGKILL, along with all that it started.
 
 ## What's proved
 For every condition, and every order of verdicts:

@@ -80,8 +80,6 @@ fn parse_checker(edit input: Scanner) -> Checker {
   Checker { name, timeout, fail_code, program, arguments }
 }
 
-const shell_operators: List<Text> = ["|", "||", "&&", "&", ";", "<", ">", ">>"]
-
 // Reads the rest of the line, which is quoted as for a shell but isn't run by one.
 fn parse_command(edit input: Scanner) -> (Text, List<Text>) {
   start = input.offset()
@@ -90,12 +88,31 @@ fn parse_command(edit input: Scanner) -> (Text, List<Text>) {
     else fail input.error_at(start, "the command has an unfinished quote or escape")
 
   // In "unpack | scan", the scan would never run, and unpacking alone could count as a pass.
-  if shell_operators.any(operator => words.has(operator) and line.words().has(operator)) {
+  if has_bare_operator(line) {
     fail input.error_at(start, "no shell runs this command, so write sh -c '...' to use one")
   }
 
   [program, ..] = words else fail input.error_at(start, "expected a command")
   (program, copy words[1..])
+}
+
+// Each of a shell's operators is made of these, and it needs no spaces round them.
+const operator_chars = ascii_set(";&|<>()`")
+
+fn has_bare_operator(line: Str) -> Bool {
+  for at, byte in line.bytes {
+    if operator_chars.has(byte) and is_bare_after(line[..at]) { return true }
+  }
+
+  false
+}
+
+// Whether the next character is outside any quote, escape or comment. This asks the splitter, so
+// that the two can't disagree about quoting.
+fn is_bare_after(start: Str) -> Bool {
+  words = shlex.split(start, skip_comments: true) else return false
+  is_in_comment = shlex.split("{start} more", skip_comments: true) == words
+  not is_in_comment
 }
 
 fn parse_fail_code(word: Str) -> FailCode? { FailCode.of(try word.parse_digits(10)) }

@@ -52,11 +52,53 @@ test "a mistake in a checker is reported where it is" {
     == "2:9: there's already a checker named a"
 }
 
+const needs_shell = "1:38: no shell runs this command, so write sh -c '...' to use one"
+
+fn problem_running(command: Str) -> Text {
+  problem("checker a within 1s fails with 1 runs {command}\naccept if a")
+}
+
 test "a pipeline has to ask for a shell" {
-  start = "checker a within 1s fails with 1 runs"
-  expect problem("{start} x {each("|", "&&", ">")} y\naccept if a")
-    == "1:38: no shell runs this command, so write sh -c '...' to use one"
-  expect problem("{start} {each("sh -c 'x | y'", "tr -d '|'")}\naccept if a") == "none"
+  expect problem_running("x {each("|", "&&", ">")} y") == needs_shell
+  expect problem_running(each("sh -c 'x | y'", "tr -d '|'")) == "none"
+}
+
+test "an operator is refused with or without spaces round it" {
+  operator = each(";", "&", "&&", "|", "||", "|&", "<", "<<", ">", ">>", "2>&1", "(", ")", "`")
+  expect problem_running("x{each("", " ")}{operator}{each("", " ")}y") == needs_shell
+}
+
+test "a second command can't hide in the first one's arguments" {
+  expect problem_running("./content.sh beacon; ./content.sh casino") == needs_shell
+  expect problem_running("./content.sh $(cat words)") == needs_shell
+  expect problem_running("./content.sh 'beacon';# casino") == needs_shell
+}
+
+test "an operator in a comment isn't mistaken for a quoted one in the command" {
+  expect problem_running("tr -d '|'  # Not a | b.") == "none"
+}
+
+// The pieces of a command. Each leaves no quote open, so they can come in any order.
+table Fragment      | text: Str {
+  letter            | "é"
+  space             | " "
+  operator          | ";"
+  escaped           | `\;`
+  escaped_backslash | `\\`
+  escaped_quote     | `\'`
+  single_quoted     | `'; "\'`
+  double_quoted     | `"\"; #'"`
+  dollar_quoted     | `$'\';'`
+  hash_in_a_word    | "a#"
+  comment           | " #"
+}
+
+test "a command is refused just when it has a bare operator before any comment" (
+  fragments: List<Fragment>,
+) {
+  line = "x" + fragments.map(fragment => fragment.text).join("")
+  first = fragments.first_where(fragment => fragment is :operator | :comment)
+  expect problem_running(line) == if first is some(:operator) { needs_shell } else { "none" }
 }
 
 fn problem_in(condition: Str) -> Text {
