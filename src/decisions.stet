@@ -35,6 +35,13 @@ pub spec fn settles(condition: Condition, answers: [Verdict?], decision: Decisio
   }
 }
 
+// Whether the decision would be in doubt if any one of these answers were taken away.
+pub spec fn has_none_spare(condition: Condition, answers: [Verdict?], decision: Decision) -> Bool {
+  every id in 0..answers.size {
+    answers[id] is none or not settles(condition, answers.with_item_at(id, none), decision)
+  }
+}
+
 // Whether the decision is the same whatever this checker says, however the other outstanding
 // verdicts turn out.
 pub spec fn is_irrelevant(condition: Condition, answers: [Verdict?], id: CheckerId) -> Bool {
@@ -63,9 +70,8 @@ fn read_as(answers: [Verdict?], reading: Reading) -> List<Bool?> {
 
 // Returns the decision, or none while an outstanding verdict could change it.
 pub fn decide(condition: Condition, answers: [Verdict?]) -> Decision? {
-  claim if result is some(decision) { settles(condition, answers, decision) }
-  claim if result is none {
-    every decision: Decision { not settles(condition, answers, decision) }
+  claim every decision: Decision {
+    (result == decision) == settles(condition, answers, decision)
   }
 
   strict = read_as(answers, :strict)

@@ -72,15 +72,47 @@ pub fn Review.settling_answers(self, decision: Decision) -> List<Verdict?> {
   claim result.size == @answers.size
   claim every id in 0..result.size { result[id] is none or result[id] == @answers[id] }
   claim if settles(@condition, @answers, decision) { settles(@condition, result, decision) }
+  claim decisions.has_none_spare(@condition, result, decision)
 
   var kept = copy @answers
   for id in reverse 0..kept.size {
+    invariant every done in id..kept.size {
+      kept[done] is none or not settles(@condition, kept.with_item_at(done, none), decision)
+    }
+
     var without = copy kept
     without[id] = none
+
+    // An answer that couldn't be spared earlier can't be spared from a smaller set either.
+    prove every done in 0..kept.size {
+      if settles(@condition, without.with_item_at(done, none), decision) {
+        settles(@condition, kept.with_item_at(done, none), decision)
+      }
+    } by {
+      more_answers_settle(
+        @condition,
+        without.with_item_at(done, none),
+        kept.with_item_at(done, none),
+        decision,
+      )
+    }
+
     if decisions.decide(@condition, without) == decision { kept = without }
   }
 
   kept
+}
+
+proof fn more_answers_settle(
+  condition: Condition,
+  fewer: [Verdict?],
+  more: [Verdict?],
+  decision: Decision,
+) {
+  require fewer.size == more.size
+  require every id in 0..fewer.size { fewer[id] is none or fewer[id] == more[id] }
+
+  claim if settles(condition, fewer, decision) { settles(condition, more, decision) }
 }
 
 spec fn is_rest_irrelevant(condition: Condition, answers: [Verdict?]) -> Bool {
