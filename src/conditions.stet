@@ -1,4 +1,5 @@
 // The conditions of a policy, as two-valued logic over answers that may still be outstanding.
+part relevance_proofs
 
 // A checker's position in the policy.
 pub type CheckerId = Size
@@ -85,6 +86,7 @@ pub spec fn ignores(condition: Condition, known: [Bool?], id: CheckerId) -> Bool
 // The outstanding checkers that have no settled condition above them, once for each such mention.
 fn Condition.open_checkers(self, known: [Bool?]) -> List<CheckerId> {
   claim every id: CheckerId { result.has(id) == is_open(self, known, id) }
+  claim every id: CheckerId { result.count_of(id) == open_mentions(self, known, id) }
 
   if @value(known) is not none { return [] }
   match self {
@@ -94,6 +96,10 @@ fn Condition.open_checkers(self, known: [Bool?]) -> List<CheckerId> {
       for at, part in parts {
         invariant every id: CheckerId {
           open.has(id) == parts[..at].any(each => is_open(each, known, id))
+        }
+
+        invariant every id: CheckerId {
+          open.count_of(id) == parts[..at].sum(each => open_mentions(each, known, id))
         }
 
         open.append(part.open_checkers(known))
@@ -113,6 +119,35 @@ spec fn is_open(condition: Condition, known: [Bool?], id: CheckerId) -> Bool {
     }
 }
 
+spec fn is_undecided(condition: Condition, known: [Bool?]) -> Bool {
+  not is_met(condition, assuming(known, false)) and is_met(condition, assuming(known, true))
+}
+
+spec fn open_mentions(condition: Condition, known: [Bool?], id: CheckerId) -> Int {
+  claim 0 <= result <= mentions(condition, id)
+  claim (result > 0) == is_open(condition, known, id)
+
+  if not is_undecided(condition, known) { return 0 }
+  match condition {
+    :checker(named) => if named == id { 1 } else { 0 }
+    :at_least(_, parts) => parts.sum(part => open_mentions(part, known, id))
+  }
+}
+
+pub spec fn mentions(condition: Condition, id: Int) -> Int {
+  claim result >= 0
+
+  match condition {
+    :checker(named) => if named == id { 1 } else { 0 }
+    :at_least(_, parts) => parts.sum(part => mentions(part, id))
+  }
+}
+
+// How many of the outstanding checkers are mentioned more than once.
+pub spec fn repeated_count<T: Exact>(condition: Condition, known: [T?]) -> Int {
+  range_list(0, known.size).count(id => known[id] is none and mentions(condition, id) > 1)
+}
+
 // Each case split doubles the search, and no method is quick for every policy. Past this many
 // splits the checker is left running, which can cost time but can't change a decision.
 const max_case_splits = 12
@@ -130,6 +165,7 @@ pub fn Condition.may_depend_on(
   proved require id < known.size and known[id] is none
 
   claim if not result { ignores(self, known, id) }
+  claim if result and repeated_count(self, known) <= splits_left { not ignores(self, known, id) }
 
   open = @open_checkers(known)
   if not open.has(id) {
@@ -137,7 +173,13 @@ pub fn Condition.may_depend_on(
     return false
   }
 
-  repeated = first_repeated(open.filter(other => other != id)) else return true
+  repeated = first_repeated(open.filter(other => other != id)) else {
+    proof open_matters(self, known, id, known.size)
+    return true
+  }
+
+  proof split_case(self, known, id, repeated, true)
+  proof split_case(self, known, id, repeated, false)
   if splits_left == 0 { return true }
 
   var supposed = copy known
@@ -148,56 +190,19 @@ pub fn Condition.may_depend_on(
 }
 
 fn first_repeated(ids: [CheckerId]) -> CheckerId? {
-  claim if result is some(id) { ids.has(id) }
+  claim if result is some(id) { ids.count_of(id) > 1 }
+  claim if result is none {
+    every id: CheckerId { ids.count_of(id) <= 1 }
+  }
 
   var seen = Set<CheckerId>()
-  for id in ids {
+  for at, id in ids {
+    invariant every each: CheckerId {
+      ids[..at].count_of(each) == if seen.has(each) { 1 } else { 0 }
+    }
+
     if not seen.add(id) { return id }
   }
 
   none
-}
-
-proof fn closed_is_ignored(condition: Condition, known: [Bool?], id: CheckerId) {
-  require id < known.size, known[id] is none, not is_open(condition, known, id)
-
-  claim ignores(condition, known, id)
-
-  prove every passed: List<Bool> {
-    if completes(passed, known) {
-      is_met(condition, passed.with_item_at(id, true))
-        == is_met(condition, passed.with_item_at(id, false))
-    }
-  } by {
-    closed_changes_nothing(
-      condition,
-      known,
-      id,
-      passed.with_item_at(id, true),
-      passed.with_item_at(id, false),
-    )
-  }
-}
-
-proof fn closed_changes_nothing(
-  condition: Condition,
-  known: [Bool?],
-  id: CheckerId,
-  one: [Bool],
-  other: [Bool],
-) {
-  require completes(one, known), completes(other, known), not is_open(condition, known, id)
-  require every at in 0..known.size { at == id or one[at] == other[at] }
-
-  claim is_met(condition, one) == is_met(condition, other)
-
-  extremes_bound(condition, known, one)
-  extremes_bound(condition, known, other)
-  if not is_met(condition, assuming(known, false))
-      and is_met(condition, assuming(known, true))
-      and condition is :at_least(_, parts) {
-    prove every part in parts { is_met(part, one) == is_met(part, other) } by {
-      closed_changes_nothing(part, known, id, one, other)
-    }
-  }
 }

@@ -53,6 +53,11 @@ pub spec fn is_irrelevant(condition: Condition, answers: [Verdict?], id: Checker
   }
 }
 
+// Whether at most 12 of the outstanding checkers are each mentioned more than once.
+pub spec fn has_few_repeats(condition: Condition, answers: [Verdict?]) -> Bool {
+  conditions.repeated_count(condition, answers) <= 12
+}
+
 table counts_as_pass(answer: Verdict?, reading: Reading) -> Bool? {
   none           | _        => none
   some(:pass)    | _        => true
@@ -91,10 +96,15 @@ pub fn may_matter(condition: Condition, answers: [Verdict?], id: CheckerId) -> B
   proved require id < answers.size and answers[id] is none
 
   claim if not result { is_irrelevant(condition, answers, id) }
+  claim if result and has_few_repeats(condition, answers) {
+    not is_irrelevant(condition, answers, id)
+  }
 
   strict = read_as(answers, :strict)
   lenient = read_as(answers, :lenient)
   proof ignored_is_irrelevant(condition, answers, strict, lenient, id)
+  proof irrelevant_is_ignored(condition, answers, strict, :strict, id)
+  proof irrelevant_is_ignored(condition, answers, lenient, :lenient, id)
 
   condition.may_depend_on(strict, id) or condition.may_depend_on(lenient, id)
 }
@@ -221,6 +231,66 @@ proof fn ignored_in_reading(
   prove actual == actual.with_item_at(id, actual[id])
   prove passed(verdicts.with_item_at(id, :unknown), reading)
     == actual.with_item_at(id, reading is :lenient)
+}
+
+proof fn irrelevant_is_ignored(
+  condition: Condition,
+  answers: [Verdict?],
+  known: [Bool?],
+  reading: Reading,
+  id: CheckerId,
+) {
+  require is_reading_of(known, answers, reading), id < answers.size, answers[id] is none
+
+  claim if is_irrelevant(condition, answers, id) { ignores(condition, known, id) }
+
+  if is_irrelevant(condition, answers, id) {
+    prove every outcome: List<Bool> {
+      if completes(outcome, known) {
+        is_met(condition, outcome.with_item_at(id, true))
+          == is_met(condition, outcome.with_item_at(id, false))
+      }
+    } by {
+      decided_as_if_unknown(condition, answers, known, reading, id, outcome, true)
+      decided_as_if_unknown(condition, answers, known, reading, id, outcome, false)
+    }
+  }
+}
+
+// The recorded verdicts, with a pass or a fail from `outcome` for each outstanding one.
+spec fn filled_in(answers: [Verdict?], outcome: [Bool]) -> [Verdict] {
+  range_list(0, answers.size).map(
+    id => answers[id]
+      else if id < outcome.size and outcome[id] { Verdict.pass } else { Verdict.fail }
+  )
+}
+
+spec fn is_met_for(decision: Decision, reading: Reading) -> Bool {
+  decision is :accept or (decision is :human_review and reading is :lenient)
+}
+
+proof fn decided_as_if_unknown(
+  condition: Condition,
+  answers: [Verdict?],
+  known: [Bool?],
+  reading: Reading,
+  id: CheckerId,
+  outcome: [Bool],
+  answer: Bool,
+) {
+  require is_reading_of(known, answers, reading), id < answers.size, answers[id] is none
+  require is_irrelevant(condition, answers, id), completes(outcome, known), answers.size <= 1 << 48
+
+  spec as_if_unknown = filled_in(answers, outcome).with_item_at(id, :unknown)
+  claim is_met(condition, outcome.with_item_at(id, answer))
+    == is_met_for(final_decision(condition, as_if_unknown), reading)
+
+  spec verdicts = filled_in(answers, outcome).with_item_at(id, if answer { :pass } else { :fail })
+  prove could_follow(verdicts, answers)
+  prove verdicts.with_item_at(id, :unknown) == as_if_unknown
+  prove final_decision(condition, verdicts) == final_decision(condition, as_if_unknown)
+  prove passed(verdicts, reading) == outcome.with_item_at(id, answer)
+  conditions.passes_only_help(condition, passed(verdicts, :strict), passed(verdicts, :lenient))
 }
 
 // An unknown is never what gets an upload accepted or rejected: either decision stands, whatever
