@@ -111,15 +111,13 @@ fn Condition.open_checkers(self, known: [Bool?]) -> List<CheckerId> {
 }
 
 spec fn is_open(condition: Condition, known: [Bool?], id: CheckerId) -> Bool {
-  not is_met(condition, assuming(known, false))
-    and is_met(condition, assuming(known, true))
-    and match condition {
-      :checker(named) => named == id
-      :at_least(_, parts) => parts.count(part => is_open(part, known, id)) > 0
-    }
+  is_undecided(condition, known) and match condition {
+    :checker(named) => named == id
+    :at_least(_, parts) => parts.count(part => is_open(part, known, id)) > 0
+  }
 }
 
-spec fn is_undecided(condition: Condition, known: [Bool?]) -> Bool {
+pub spec fn is_undecided(condition: Condition, known: [Bool?]) -> Bool {
   not is_met(condition, assuming(known, false)) and is_met(condition, assuming(known, true))
 }
 
@@ -165,6 +163,7 @@ pub fn Condition.may_depend_on(
   proved require id < known.size and known[id] is none
 
   claim if not result { ignores(self, known, id) }
+  claim if result { is_undecided(self, known) }
   claim if result and repeated_count(self, known) <= splits_left { not ignores(self, known, id) }
 
   open = @open_checkers(known)

@@ -35,6 +35,10 @@ pub spec fn settles(condition: Condition, answers: [Verdict?], decision: Decisio
   }
 }
 
+pub spec fn is_settled(condition: Condition, answers: [Verdict?]) -> Bool {
+  any decision: Decision { settles(condition, answers, decision) }
+}
+
 // Whether the decision would be in doubt if any one of these answers were taken away.
 pub spec fn has_none_spare(condition: Condition, answers: [Verdict?], decision: Decision) -> Bool {
   every id in 0..answers.size {
@@ -96,12 +100,15 @@ pub fn may_matter(condition: Condition, answers: [Verdict?], id: CheckerId) -> B
   proved require id < answers.size and answers[id] is none
 
   claim if not result { is_irrelevant(condition, answers, id) }
+  claim if result { not is_settled(condition, answers) }
   claim if result and has_few_repeats(condition, answers) {
     not is_irrelevant(condition, answers, id)
   }
 
   strict = read_as(answers, :strict)
   lenient = read_as(answers, :lenient)
+  proof extremes_decide(condition, answers, strict, lenient)
+  proof strict_is_stricter(condition, answers, strict, lenient)
   proof ignored_is_irrelevant(condition, answers, strict, lenient, id)
   proof irrelevant_is_ignored(condition, answers, strict, :strict, id)
   proof irrelevant_is_ignored(condition, answers, lenient, :lenient, id)
@@ -158,6 +165,24 @@ proof fn extremes_decide(
 
   extreme_could_follow(condition, answers, strict, lenient, false)
   extreme_could_follow(condition, answers, strict, lenient, true)
+}
+
+proof fn strict_is_stricter(
+  condition: Condition,
+  answers: [Verdict?],
+  strict: [Bool?],
+  lenient: [Bool?],
+) {
+  require is_reading_of(strict, answers, :strict), is_reading_of(lenient, answers, :lenient)
+
+  claim if is_met(condition, assuming(strict, false)) {
+    is_met(condition, assuming(lenient, false))
+  }
+
+  claim if is_met(condition, assuming(strict, true)) { is_met(condition, assuming(lenient, true)) }
+
+  conditions.passes_only_help(condition, assuming(strict, false), assuming(lenient, false))
+  conditions.passes_only_help(condition, assuming(strict, true), assuming(lenient, true))
 }
 
 proof fn extreme_could_follow(

@@ -36,9 +36,7 @@ proof fn closed_changes_nothing(
 
   extremes_bound(condition, known, one)
   extremes_bound(condition, known, other)
-  if not is_met(condition, assuming(known, false))
-      and is_met(condition, assuming(known, true))
-      and condition is :at_least(_, parts) {
+  if is_undecided(condition, known) and condition is :at_least(_, parts) {
     prove every part in parts { is_met(part, one) == is_met(part, other) } by {
       closed_changes_nothing(part, known, id, one, other)
     }

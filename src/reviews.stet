@@ -13,19 +13,26 @@ pub type Review {
   claim every id in 0..@answers.size {
     @is_needed[id] or @answers[id] is not none or is_irrelevant(@condition, @answers, id)
   }
+  // Each is dismissed as soon as it can't, within the limit on repeats.
+  claim every id in 0..@answers.size {
+    not @is_needed[id] or is_worth_waiting_for(@condition, @answers, id)
+  }
+
+// Whatever the repeats, nobody is waited for once the decision is settled.
+pub spec fn is_worth_waiting_for(condition: Condition, answers: [Verdict?], id: CheckerId) -> Bool {
+  not decisions.is_settled(condition, answers)
+    and not (decisions.has_few_repeats(condition, answers)
+      and is_irrelevant(condition, answers, id))
+}
 
 pub fn Review.new(condition: Condition, checker_count: Size) -> Review {
   claim result.condition == condition
   claim result.answers.size == checker_count and result.answers.all(answer => answer is none)
 
-  var review = Review {
-    condition,
-    answers: List.filled(checker_count, none),
-    is_needed: List.filled(checker_count, true),
-  }
-
-  review.dismiss_irrelevant()
-  review
+  answers = List<Verdict?>.filled(checker_count, none)
+  var is_needed = List.filled(checker_count, true)
+  dismiss_irrelevant(condition, answers, edit is_needed)
+  Review { condition, answers, is_needed }
 }
 
 // Takes a needed checker's verdict, and dismisses the checkers that it makes irrelevant.
@@ -38,17 +45,23 @@ pub fn Review.record(edit self, id: CheckerId, verdict: Verdict) {
 
   @answers[id] = verdict
   @is_needed[id] = false
-  @dismiss_irrelevant()
+  dismiss_irrelevant(@condition, @answers, edit @is_needed)
 }
 
-fn Review.dismiss_irrelevant(edit self) {
-  claim @condition == old @condition and @answers == old @answers
-  claim every id in 0..@is_needed.size { (old @is_needed)[id] or not @is_needed[id] }
+fn dismiss_irrelevant(condition: Condition, answers: [Verdict?], edit is_needed: [Bool]) {
+  proved require is_needed.size == answers.size
+  proved require every id in 0..answers.size { not is_needed[id] or answers[id] is none }
 
-  for id in 0..@answers.size {
-    if @is_needed[id] and not decisions.may_matter(@condition, @answers, id) {
-      @is_needed[id] = false
+  claim every id in 0..answers.size {
+    if is_needed[id] {
+      (old is_needed)[id] and is_worth_waiting_for(condition, answers, id)
+    } else {
+      not (old is_needed)[id] or is_irrelevant(condition, answers, id)
     }
+  }
+
+  for id in 0..answers.size {
+    if is_needed[id] and not decisions.may_matter(condition, answers, id) { is_needed[id] = false }
   }
 }
 
@@ -59,8 +72,8 @@ pub fn Review.decision(self) -> Decision? {
     every decision: Decision { not settles(@condition, @answers, decision) }
   }
 
-  // A review never waits for a checker that it has dismissed.
-  claim result is not none or @is_needed.has(true)
+  // A review never waits for a checker that it has dismissed, nor once it has a decision.
+  claim (result is none) == @is_needed.has(true)
 
   proof irrelevant_rest_settles(@condition, @answers)
   decisions.decide(@condition, @answers)
