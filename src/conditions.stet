@@ -15,6 +15,16 @@ pub spec fn is_met(condition: Condition, passed: [Bool]) -> Bool {
   }
 }
 
+// Whether it names only checkers that exist, and each list asks for between one and all of its
+// parts.
+pub spec fn is_well_formed(condition: Condition, checker_count: Int) -> Bool {
+  match condition {
+    :checker(id) => id < checker_count
+    :at_least(needed, parts) =>
+      1 <= needed <= parts.size and parts.all(part => is_well_formed(part, checker_count))
+  }
+}
+
 // Whether `passed` is one of the ways in which the outstanding answers could turn out.
 pub spec fn completes(passed: [Bool], known: [Bool?]) -> Bool {
   passed.size == known.size
@@ -57,6 +67,19 @@ pub proof fn passes_only_help(condition: Condition, fewer: [Bool], more: [Bool])
   if condition is :at_least(_, parts) {
     prove every part in parts { not is_met(part, fewer) or is_met(part, more) } by {
       passes_only_help(part, fewer, more)
+    }
+  }
+}
+
+// A well-formed condition is neither met for nothing nor impossible to meet.
+pub proof fn unanimous_answers_decide(condition: Condition, passed: [Bool], answer: Bool) {
+  require is_well_formed(condition, passed.size), passed.all(each => each == answer)
+
+  claim is_met(condition, passed) == answer
+
+  if condition is :at_least(_, parts) {
+    prove every part in parts { is_met(part, passed) == answer } by {
+      unanimous_answers_decide(part, passed, answer)
     }
   }
 }

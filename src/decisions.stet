@@ -333,3 +333,19 @@ pub proof fn unknowns_decide_nothing(condition: Condition, verdicts: [Verdict], 
   conditions.passes_only_help(condition, passed(truth, :strict), passed(truth, :lenient))
   conditions.passes_only_help(condition, passed(truth, :lenient), passed(verdicts, :lenient))
 }
+
+// No policy accepts an upload that nobody passed, or rejects one that nobody failed.
+pub proof fn decisions_need_evidence(condition: Condition, verdicts: [Verdict]) {
+  require conditions.is_well_formed(condition, verdicts.size)
+
+  claim if final_decision(condition, verdicts) is :accept { verdicts.has(:pass) }
+  claim if final_decision(condition, verdicts) is :reject { verdicts.has(:fail) }
+
+  if not verdicts.has(:pass) {
+    conditions.unanimous_answers_decide(condition, passed(verdicts, :strict), false)
+  }
+
+  if not verdicts.has(:fail) {
+    conditions.unanimous_answers_decide(condition, passed(verdicts, :lenient), true)
+  }
+}

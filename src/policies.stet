@@ -5,7 +5,7 @@
 import scan { Scanner }
 import shlex
 import time
-import ./conditions { Condition }
+import ./conditions { Condition, is_well_formed, mentions }
 
 // 0 is a pass, and shells use 126 and up for a command that couldn't run or was killed.
 pub type FailCode = Int where 1 <= it <= 125
@@ -19,6 +19,13 @@ pub data Checker {
 }
 
 pub type Policy { pub readonly checkers: List<Checker>, pub readonly condition: Condition }
+  claim is_well_formed(@condition, @checkers.size)
+  // No checker is declared and then left out.
+  claim every id in 0..@checkers.size { mentions(@condition, id) > 0 }
+  // A name in the report stands for just one checker.
+  claim every id in 0..@checkers.size {
+    every earlier in 0..id { @checkers[earlier].name != @checkers[id].name }
+  }
 
 // A checker, with what's needed to report that the condition left it out.
 type Declared { checker: Checker, offset: Size, is_used: Bool = false }
@@ -29,6 +36,11 @@ pub fn parse(text: Str) -> Policy {
   var input = scan.new(text, scan.Comments { line: "#" })
   var declared = List<Declared>()
   while input.eat_keyword("checker", word_chars) {
+    invariant declared.all(each => not each.is_used)
+    invariant every id in 0..declared.size {
+      every earlier in 0..id { declared[earlier].checker.name != declared[id].checker.name }
+    }
+
     offset = next_offset(edit input)
     checker = parse_checker(edit input)
     if declared.any(earlier => earlier.checker.name == checker.name) {
@@ -117,8 +129,19 @@ fn is_bare_after(start: Str) -> Bool {
 
 fn parse_fail_code(word: Str) -> FailCode? { FailCode.of(try word.parse_digits(10)) }
 
+// Whether all that has changed is that the checkers which these parts mention are marked as used.
+spec fn marks_mentions(before: [Declared], after: [Declared], parts: [Condition]) -> Bool {
+  after.size == before.size and every id in 0..before.size {
+    after[id].checker == before[id].checker
+      and after[id].is_used == (before[id].is_used or parts.sum(part => mentions(part, id)) > 0)
+  }
+}
+
 fn parse_condition(edit input: Scanner, edit declared: List<Declared>) -> Condition {
   max_depth 1000
+
+  claim if succeeds { is_well_formed(result, declared.size) }
+  claim if succeeds { marks_mentions(old declared, declared, [result]) }
 
   start = next_offset(edit input)
   word = input.eat_word(word_chars)
@@ -152,9 +175,18 @@ fn parse_condition(edit input: Scanner, edit declared: List<Declared>) -> Condit
 
 // Reads a list of one or more conditions, in parentheses.
 fn parse_parts(edit input: Scanner, edit declared: List<Declared>) -> List<Condition> {
+  claim if succeeds {
+    result.size > 0 and result.all(part => is_well_formed(part, declared.size))
+  }
+
+  claim if succeeds { marks_mentions(old declared, declared, result) }
+
   input.expect_token("(")
   var parts = List<Condition>()
   loop {
+    invariant parts.all(part => is_well_formed(part, declared.size))
+    invariant marks_mentions(old declared, declared, parts)
+
     start = next_offset(edit input)
     part = parse_condition(edit input, edit declared)
 

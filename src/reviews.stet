@@ -26,6 +26,8 @@ pub spec fn is_worth_waiting_for(condition: Condition, answers: [Verdict?], id: 
 }
 
 pub fn Review.new(condition: Condition, checker_count: Size) -> Review {
+  proved require conditions.is_well_formed(condition, checker_count)
+
   claim result.condition == condition
   claim result.answers.size == checker_count and result.answers.all(answer => answer is none)
 
