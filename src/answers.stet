@@ -7,6 +7,8 @@ import ./policies { Checker }
 // The detail is safe to print. It's the checker's own remark, or else why the verdict is unknown.
 pub data Answer { verdict: Verdict, detail: Text }
 
+pub spec fn verdict_in(answer: Answer?) -> Verdict? { answer?.verdict }
+
 // `elapsed` runs from just before the checker was started until it was seen to have ended. The
 // system doesn't say when it really ended, so an exit that's seen late has to count as late.
 pub fn answer_of(

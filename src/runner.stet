@@ -8,7 +8,7 @@ import tasks
 import ./answers { Answer, Remark }
 import ./conditions { CheckerId }
 import ./policies { Policy }
-import ./reports { Report, Row }
+import ./reports { Report }
 import ./reviews { Review }
 import ./uploads { Arrival, Spool }
 
@@ -29,7 +29,6 @@ type Run {
   sent: Size = 0,
   input: Input = :closed,
   remark: Remark,
-  answer: Answer? = none,
 }
 
 // A checker's end, and when the program saw it.
@@ -38,11 +37,14 @@ type Exit { id: CheckerId, status: exec.ExitStatus, seen_at: MonotonicTime }
 type Runner {
   policy: Policy,
   review: Review,
+  given: List<Answer?>,
   spool: Spool,
   processes: Children<CheckerId>,
   runs: List<Run>,
   exits: Deque<Exit> = Deque(),  // These have been seen, and are yet to be recorded.
 }
+  claim reports.is_review_of(@review, @policy, @given)
+  claim every method { @policy == old @policy }
 
 type Arrivals = concurrent fn(take queue.Request<Arrival>) -> queue.Response<Arrival>
 
@@ -53,9 +55,12 @@ pub fn review(
   take spool: Spool,
   folders: Folders,
 ) -> Report {
+  claim if succeeds { result.policy == policy }
+
   var runner = Runner {
     policy,
     review: Review.new(policy.condition, policy.checkers.size),
+    given: List.filled(policy.checkers.size, none),
     spool,
     processes: Children.new(4 * uploads.chunk_bytes),
     runs: List.filled(policy.checkers.size, Run { remark: Remark.new() }),
@@ -89,6 +94,10 @@ fn forward(edit source: io.Reader, arrivals: Arrivals) {
 }
 
 fn Runner.run(edit self, folders: Folders, arrivals: Arrivals) -> Report {
+  claim if succeeds {
+    result.policy == @policy and result.rows.map(row => row.answer) == @given
+  }
+
   for id in 0..@runs.size {
     if @review.is_needed[id] {
       @start(id, folders)
@@ -116,7 +125,7 @@ fn Runner.run(edit self, folders: Folders, arrivals: Arrivals) -> Report {
 
     // A verdict can take a while to work through, so the checkers are tended between any two.
     if @exits.pop_front() is some(exit) and @review.is_needed[exit.id] { @record(exit) }
-    if not @review.is_needed.has(true) { return @report() }
+    if not @review.is_needed.has(true) { return Report.of(@policy, @review, @given) }
   }
 
   fail Interrupted {}
@@ -190,7 +199,7 @@ fn Runner.record(edit self, exit: Exit) {
   answer = answers.answer_of(@policy.checkers[id], exit.status, elapsed, @runs[id].remark)
   was_needed = copy @review.is_needed
   @review.record(id, answer.verdict)
-  @runs[id].answer = answer
+  @given[id] = answer
 
   for other, edit run in @runs {
     if was_needed[other] and not @review.is_needed[other] {
@@ -198,16 +207,4 @@ fn Runner.record(edit self, exit: Exit) {
       run.input = :closed
     }
   }
-}
-
-fn Runner.report(self) -> Report {
-  decision = @review.decision() else panic("a review that needs no checker has a decision")
-  settling = @review.settling_answers(decision)
-  rows = List.filled_by(@runs.size, id => Row {
-    name: @policy.checkers[id].name,
-    answer: @runs[id].answer,
-    is_settling: settling[id] is not none,
-  })
-
-  Report { decision, rows }
 }
