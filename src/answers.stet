@@ -22,6 +22,9 @@ pub fn answer_of(
   claim (result.verdict is :fail)
     == (is_in_time and status is :exited(code) and code == checker.fail_code)
 
+  // A remark can't add a line to the report.
+  claim result.verdict is :unknown or not result.detail.bytes.has('\n')
+
   match status {
     :exited(_) if elapsed > checker.timeout => timed_out(checker)
     :exited(0) => Answer { verdict: :pass, detail: remark.text() }

@@ -22,6 +22,19 @@ Options is cli.Cli {
   policy as "POLICY", upload as "UPLOAD", size as "--size BYTES"
 }
 
+// Whether a report on the policy that was read has been printed, and this is its decision's code.
+spec fn is_reported(code: u8) -> Bool {
+  any policies.parse(_) returned policy {
+    any Report.of(_, _, _) returned report {
+      report.policy == policy
+        and io.write_stdout(report.text().bytes) returned _
+        and (code == 0) == (report.decision is :accept)
+        and (code == 1) == (report.decision is :reject)
+        and (code == 3) == (report.decision is :human_review)
+    }
+  }
+}
+
 table exit_code(decision: Decision) -> u8 {
   :accept       => 0
   :reject       => 1
@@ -32,6 +45,10 @@ table exit_code(decision: Decision) -> u8 {
 fn give_up(reason: LogLine) -> u8 { io.report(2, "enough: {reason}") }
 
 fn review(policy: Policy, options: Options) -> Report {
+  claim if succeeds {
+    result.policy == policy and any Report.of(_, _, _) returned made { made == result }
+  }
+
   var source = io.reader_or_stdin(options.upload?.path()) catch e { fail UploadError.unreadable(e) }
 
   // Checkers are killed as a matter of course, so they can't be left to remove their own files.
@@ -43,6 +60,11 @@ fn review(policy: Policy, options: Options) -> Report {
 }
 
 fn run(options: Options) -> u8 {
+  claim result == 2 or is_reported(result)
+  claim if review returned _ and io.write_stdout never failed { result != 2 }
+  claim io.write_stdout.calls.size <= 1
+  claim never uses Stdout except [io.write_stdout]
+
   text = io.read_text(options.policy.path()) catch e {
     return give_up("can't read the policy: {e}")
   }
@@ -64,6 +86,8 @@ fn run(options: Options) -> u8 {
 }
 
 fn main() -> u8 {
+  claim run returned result or cli.report returned result
+
   options = cli.read<Options>("enough") catch e { return cli.report(e) }
 
   // A signal cancels the review, which then stops its checkers and removes their files.

@@ -55,7 +55,9 @@ pub fn review(
   take spool: Spool,
   folders: Folders,
 ) -> Report {
-  claim if succeeds { result.policy == policy }
+  claim if succeeds {
+    result.policy == policy and any Report.of(_, _, _) returned made { made == result }
+  }
 
   var runner = Runner {
     policy,
@@ -96,6 +98,10 @@ fn forward(edit source: io.Reader, arrivals: Arrivals) {
 fn Runner.run(edit self, folders: Folders, arrivals: Arrivals) -> Report {
   claim if succeeds {
     result.policy == @policy and result.rows.map(row => row.answer) == @given
+  }
+
+  claim if succeeds {
+    any Report.of(_, _, _) returned made { made == result }
   }
 
   for id in 0..@runs.size {
