@@ -44,7 +44,9 @@ type Runner {
   exits: Deque<Exit> = Deque(),  // These have been seen, and are yet to be recorded.
 }
   claim reports.is_review_of(@review, @policy, @given)
+  claim @runs.size == @given.size
   claim every method { @policy == old @policy }
+  claim every method except [run, record] { @review == old @review and @given == old @given }
 
 type Arrivals = concurrent fn(take queue.Request<Arrival>) -> queue.Response<Arrival>
 
@@ -58,6 +60,11 @@ pub fn review(
   claim if succeeds {
     result.policy == policy and any Report.of(_, _, _) returned made { made == result }
   }
+
+  claim Children<CheckerId>.stop_all called
+  claim after exec.start(_, _) returned _ { Children<CheckerId>.stop_all called }
+  claim never uses Children.stop except [Runner.record, Children.stop_all]
+  claim never uses exec.start except [Runner.start]
 
   var runner = Runner {
     policy,
@@ -138,6 +145,13 @@ fn Runner.run(edit self, folders: Folders, arrivals: Arrivals) -> Report {
 }
 
 fn Runner.start(edit self, id: CheckerId, folders: Folders) {
+  // The clock is read first, so a pause during the start can't give the checker more time.
+  claim before exec.start(_, _) { Clock.monotonic called }
+  claim before exec.start(_, options) { options.group == :tree(0s) }
+  claim before Children<CheckerId>.add(_, key, _, timeout, stop) {
+    key == id and timeout == (old @policy.checkers).get(id)?.timeout and stop.grace == 0s
+  }
+
   checker = @policy.checkers[id]
   options = exec.Start {
     input: :pipe,
@@ -199,6 +213,27 @@ fn Runner.handle_events(edit self) {
 }
 
 fn Runner.record(edit self, exit: Exit) {
+  proved require exit.id < @runs.size
+
+  // The answer is worked out from this checker's own exit, time limit and running time.
+  spec ended = (old @runs)[exit.id]
+  claim ended.started_at is some(start)
+    and @given == (old @given).with_item_at(
+      exit.id,
+      answers.answer_of(@policy.checkers[exit.id], exit.status, exit.seen_at - start, ended.remark),
+    )
+
+  // Just the checkers that have been dismissed are stopped, and at once.
+  claim every Children<CheckerId>.stop(_, stopped) returned _ {
+    stopped < @runs.size and not @review.is_needed[stopped]
+  }
+
+  claim every other in 0..@runs.size {
+    if (old @review.is_needed)[other] and not @review.is_needed[other] {
+      Children<CheckerId>.stop(key: other) called
+    }
+  }
+
   id = exit.id
   started_at = @runs[id].started_at else panic("a checker that has ended was started")
   elapsed = exit.seen_at - started_at
