@@ -9,6 +9,12 @@ pub const chunk_bytes = 64 << 10
 pub type Arrival = bytes(List<u8>) | end | failure(io.Error)
 
 pub fn read_next(edit source: io.Reader) -> Arrival {
+  claim io.Reader.next.calls.size == 1
+  claim (result is :end) == (io.Reader.next returned none)
+  claim every io.Reader.next(_) returned chunk {
+    if chunk is some(bytes) { result == :bytes(bytes) }
+  }
+
   chunk = source.next() catch e { return :failure(e) }
   if chunk is some(bytes) { :bytes(bytes) } else { :end }
 }
@@ -34,11 +40,27 @@ UploadError is Shown {
 }
 
 // A pipe whose writer died looks finished, so only `expected_size` can tell that it was cut short.
-pub type Spool { file: io.File, expected_size: Size?, size: Size = 0, is_complete: Bool = false }
+pub type Spool {
+  file: io.File,
+  expected_size: Size?,
+  pub readonly size: Size = 0,
+  pub readonly is_complete: Bool = false,
+  pub readonly arrived: ProofOnly<List<u8>> = proof_only([]),
+}
+  claim @size == @arrived.size
+  // What has arrived is never changed, and nothing is added after the end.
+  claim every method {
+    (old @arrived).is_prefix_of(@arrived) and (not old @is_complete or @arrived == old @arrived)
+  }
   claim if @is_complete and @expected_size is some(expected) { @size == expected }
+
+// What's assumed of the disk: each read of the file gave what `add` had written there.
+pub spec fn Spool.reads_back(self) -> Bool { io.holds(@file.name, @arrived) }
 
 // The file has no name, so no checker comes across it, and it's gone however the program ends.
 pub fn Spool.new(folder: Path, expected_size: Size? = none) -> Spool {
+  claim if succeeds { result.arrived.is_empty() and not result.is_complete }
+
   file = file_changes.create_unnamed(folder) catch e { fail UploadError.not_stored(e) }
   Spool { file, expected_size }
 }
@@ -47,6 +69,19 @@ pub fn Spool.add(edit self, arrival: Arrival) {
   require not @is_complete
 
   claim @is_complete == (succeeds and arrival is :end)
+  claim @arrived
+    == if succeeds and arrival is :bytes(bytes) { old @arrived + bytes } else { old @arrived }
+
+  // The bytes are written just after the earlier ones, and only count once that has worked.
+  claim before io.File.write_at(file, at, written) {
+    file.name == old @file.name
+      and at == old @size
+      and arrival is :bytes(bytes)
+      and written == bytes
+  }
+
+  claim if succeeds and arrival is :bytes(_) { io.File.write_at returned _ }
+  claim never uses files except [io.File.write_at]
 
   match arrival {
     :bytes(bytes) => {
@@ -56,6 +91,7 @@ pub fn Spool.add(edit self, arrival: Arrival) {
 
       @file.write_at(@size, bytes) catch e { fail UploadError.not_stored(e) }
       @size += bytes.size
+      @arrived = proof_only(@arrived + bytes)
     }
     :end => {
       if @expected_size is some(expected) and @size != expected {
@@ -72,6 +108,15 @@ pub fn Spool.piece_at(self, offset: Size) -> Piece {
   require offset <= @size
 
   claim if succeeds { (result is :end) == (@is_complete and offset == @size) }
+  claim if succeeds { (result is :bytes(_)) == (offset < @size) }
+  claim if succeeds and result is :bytes(bytes) { 0 < bytes.size <= @size - offset }
+
+  // A piece is what arrived at that offset.
+  claim if succeeds and result is :bytes(bytes) and @reads_back() {
+    bytes == @arrived[offset..offset + bytes.size]
+  }
+
+  claim never uses files except [files.read]
 
   if offset == @size {
     return if @is_complete { :end } else { :not_yet }
