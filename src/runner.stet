@@ -7,6 +7,7 @@ import queue
 import tasks
 import ./answers { Answer, Remark }
 import ./conditions { CheckerId }
+import ./feeds { Feed }
 import ./policies { Policy }
 import ./reports { Report }
 import ./reviews { Review }
@@ -18,18 +19,7 @@ pub data Folders { working: Path, scratch: Text }
 // A review that was canceled before it reached a decision.
 pub data Interrupted {}
 
-// Where a checker's input stands.
-type Input =
-  | caught_up  // It has been sent all that has arrived.
-  | full       // It has to read some before it can be sent more.
-  | closed     // It has had the whole upload, or wants no more, or was stopped.
-
-type Run {
-  started_at: MonotonicTime? = none,
-  sent: Size = 0,
-  input: Input = :closed,
-  remark: Remark,
-}
+type Run { started_at: MonotonicTime? = none, remark: Remark }
 
 // A checker's end, and when the program saw it.
 type Exit { id: CheckerId, status: exec.ExitStatus, seen_at: MonotonicTime }
@@ -41,12 +31,23 @@ type Runner {
   spool: Spool,
   processes: Children<CheckerId>,
   runs: List<Run>,
+  feeds: List<Feed>,
   exits: Deque<Exit> = Deque(),  // These have been seen, and are yet to be recorded.
 }
   claim reports.is_review_of(@review, @policy, @given)
-  claim @runs.size == @given.size
+  claim @runs.size == @given.size and @feeds.size == @given.size
+  claim every id, feed in @feeds { feed.id == id and feed.sent <= @spool.size }
   claim every method { @policy == old @policy }
   claim every method except [run, record] { @review == old @review and @given == old @given }
+
+// Whether each checker has been sent a beginning of the upload, and nothing else.
+spec fn all_follow(feeds: [Feed], spool: Spool) -> Bool {
+  every upload: List<u8> {
+    if spool.reads_as(upload) {
+      every feed in feeds { feed.queued.is_prefix_of(upload) }
+    }
+  }
+}
 
 type Arrivals = concurrent fn(take queue.Request<Arrival>) -> queue.Response<Arrival>
 
@@ -64,6 +65,9 @@ pub fn review(
   claim Children<CheckerId>.stop_all called
   claim after exec.start(_, _) returned _ { Children<CheckerId>.stop_all called }
   claim never uses Children.stop except [Runner.record, Children.stop_all]
+  claim never uses Children.send except [Feed.offer]
+  claim never uses Children.close except [Feed.top_up]
+  claim never uses io.File.write_at except [Spool.add]
   claim never uses exec.start except [Runner.start]
 
   var runner = Runner {
@@ -73,6 +77,7 @@ pub fn review(
     spool,
     processes: Children.new(4 * uploads.chunk_bytes),
     runs: List.filled(policy.checkers.size, Run { remark: Remark.new() }),
+    feeds: List.filled_by(policy.checkers.size, id => Feed.new(id)),
   }
 
   // The source has a task of its own, so that a stalled upload delays no verdict and no timeout.
@@ -103,6 +108,10 @@ fn forward(edit source: io.Reader, arrivals: Arrivals) {
 }
 
 fn Runner.run(edit self, folders: Folders, arrivals: Arrivals) -> Report {
+  proved require @feeds.all(feed => feed.sent == 0)
+
+  // However the review ends, every checker has been sent the same bytes, as far as it got.
+  claim all_follow(@feeds, @spool)
   claim if succeeds {
     result.policy == @policy and result.rows.map(row => row.answer) == @given
   }
@@ -112,6 +121,8 @@ fn Runner.run(edit self, folders: Folders, arrivals: Arrivals) -> Report {
   }
 
   for id in 0..@runs.size {
+    invariant @feeds.all(feed => feed.sent == 0)
+
     if @review.is_needed[id] {
       @start(id, folders)
       @poll()
@@ -119,11 +130,17 @@ fn Runner.run(edit self, folders: Folders, arrivals: Arrivals) -> Report {
   }
 
   while tasks.yield_now() {
-    for id in 0..@runs.size { @feed(id) }
+    invariant all_follow(@feeds, @spool)
+
+    for edit feed in @feeds {
+      invariant all_follow(@feeds, @spool)
+
+      feed.top_up(@spool, edit @processes)
+    }
 
     if not @exits.is_empty() {
       @poll()
-    } else if @runs.any(run => run.input is :caught_up) {
+    } else if @feeds.any(feed => feed.input is :caught_up) {
       // The upload is only read as fast as the fastest checker takes it.
       _ = tasks.race(() => @processes.wait(), () => queue.wait_for_item(arrivals))
       if queue.try_pop(arrivals) is :ok(arrival) { @spool.add(arrival) }
@@ -171,26 +188,7 @@ fn Runner.start(edit self, id: CheckerId, folders: Folders) {
     panic("each checker is started once")
   }
 
-  @runs[id].input = :caught_up
-}
-
-// Sends a checker as much of the upload as it has room for.
-fn Runner.feed(edit self, id: CheckerId) {
-  edit run = @runs[id]
-  while run.input is :caught_up {
-    match @spool.piece_at(run.sent) {
-      :bytes(bytes) => match @processes.send(id, bytes) {
-        :queued => run.sent += bytes.size
-        :full => run.input = :full
-        :closed => run.input = :closed
-      }
-      :not_yet => return
-      :end => {
-        @processes.close(id)
-        run.input = :closed
-      }
-    }
-  }
+  @feeds[id].input = :caught_up
 }
 
 // Looks at the checkers without waiting. An answer only counts if it's seen in time, so this has to
@@ -203,7 +201,7 @@ fn Runner.poll(edit self) {
 fn Runner.handle_events(edit self) {
   while @processes.next() is some(event) {
     match event {
-      :writable(id) => if @runs[id].input is :full { @runs[id].input = :caught_up }
+      :writable(id) => if @feeds[id].input is :full { @feeds[id].input = :caught_up }
       :output(id, bytes) => @runs[id].remark.add(bytes)
       :error(_, _) => panic("a checker's errors aren't piped")
       :exited(id, result) =>
@@ -242,10 +240,10 @@ fn Runner.record(edit self, exit: Exit) {
   @review.record(id, answer.verdict)
   @given[id] = answer
 
-  for other, edit run in @runs {
+  for other, edit feed in @feeds {
     if was_needed[other] and not @review.is_needed[other] {
       @processes.stop(other)
-      run.input = :closed
+      feed.input = :closed
     }
   }
 }

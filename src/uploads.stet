@@ -54,8 +54,11 @@ pub type Spool {
   }
   claim if @is_complete and @expected_size is some(expected) { @size == expected }
 
-// What's assumed of the disk: each read of the file gave what `add` had written there.
-pub spec fn Spool.reads_back(self) -> Bool { io.holds(@file.name, @arrived) }
+// What's assumed of the disk: each read of the file gave what `add` had written there. `upload` is
+// what has arrived, with any more that's still to come.
+pub spec fn Spool.reads_as(self, upload: [u8]) -> Bool {
+  @arrived.is_prefix_of(upload) and io.holds(@file.name, upload)
+}
 
 // The file has no name, so no checker comes across it, and it's gone however the program ends.
 pub fn Spool.new(folder: Path, expected_size: Size? = none) -> Spool {
@@ -68,6 +71,7 @@ pub fn Spool.new(folder: Path, expected_size: Size? = none) -> Spool {
 pub fn Spool.add(edit self, arrival: Arrival) {
   require not @is_complete
 
+  claim @file.name == old @file.name
   claim @is_complete == (succeeds and arrival is :end)
   claim @arrived
     == if succeeds and arrival is :bytes(bytes) { old @arrived + bytes } else { old @arrived }
@@ -112,8 +116,10 @@ pub fn Spool.piece_at(self, offset: Size) -> Piece {
   claim if succeeds and result is :bytes(bytes) { 0 < bytes.size <= @size - offset }
 
   // A piece is what arrived at that offset.
-  claim if succeeds and result is :bytes(bytes) and @reads_back() {
-    bytes == @arrived[offset..offset + bytes.size]
+  claim every upload: List<u8> {
+    if succeeds and result is :bytes(bytes) and @reads_as(upload) {
+      bytes == @arrived[offset..offset + bytes.size]
+    }
   }
 
   claim never uses files except [files.read]
