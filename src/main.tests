@@ -138,6 +138,21 @@ table script_for(behavior: Behavior, delay: Duration) -> Script {
 
 const tangled = "at least 2 of (a, any of (b, all of (c, d)), at least 2 of (a, c, e))"
 
+// Reads the verdicts of a to e from under "settled by".
+fn settling_rows(report: Str) -> List<Verdict?> {
+  var verdicts = List<Verdict?>.filled(5, none), title = ""
+  for line in report.lines() {
+    if not line.starts_with(" ") {
+      title = line
+    } else if title == "settled by:" {
+      words = line.words().list()
+      verdicts[Int(words[0][0] - 'a')] = Verdict.from_name(words[1])
+    }
+  }
+
+  verdicts
+}
+
 test "whatever checkers do, and in whatever order, the decision is the model's" (
   behaviors: [Behavior; 5],
   delays: [u8; 5],
@@ -150,7 +165,18 @@ test "whatever checkers do, and in whatever order, the decision is the model's" 
       Exec.register(name, script_for(behaviors[id], 1s * Int(delays[id] % 3)))
     }
 
-    expect run_command("policy app").exit_code == exit_code(expected)
+    result = run_command("policy app")
+    expect result.exit_code == exit_code(expected)
+
+    // The printed verdicts are the checkers' own, are enough, and have none to spare.
+    settling = settling_rows(result.stdout)
+    expect model.early_decision(condition, settling) == expected
+    for id, verdict in settling {
+      var without = copy settling
+      without[id] = none
+      expect verdict is none
+        or (verdict == behaviors[id].verdict and model.early_decision(condition, without) is none)
+    }
   })
 }
 
@@ -191,6 +217,58 @@ test "an upload that isn't the size that was announced gets no decision" with sc
     expect run_command("policy --size 3", input: "1234") == CommandResult {
       exit_code: 2,
       stderr: "enough: the upload has more than the 3 bytes that were expected\n",
+    }
+  })
+}
+
+// Every line is different, so a byte that's lost, repeated or out of place shows.
+fn numbered_lines(count: Size) -> Text {
+  List.filled_by(count, number => "{number.zero_pad(999)}\n").join("")
+}
+
+// The longest is more than a checker's queue and pipe hold together.
+table Burst | lines: Size {
+  tiny      | 1
+  one_chunk | 66
+  long      | 400
+}
+
+test "checkers at different paces get the same bytes, however the upload arrives" (
+  bursts: [Burst; 3],
+  delays: [u8; 2],
+) with scenarios {
+  set_time_limit(120s)
+  upload = numbered_lines(bursts.sum(burst => burst.lines))
+  with_policy("a b c d", "all of (a, b, c, d)", () => {
+    Exec.register("a", Script { steps: [:read_to_end] })
+    Exec.register("b", Script { steps: [:sleep(1s * Int(delays[0] % 5)), :read_to_end] })
+    Exec.register("c", Script {
+      steps: [:read_until("\n"), :sleep(1s * Int(delays[1] % 5)), :read_to_end],
+    })
+
+    Exec.register("d", Script { steps: [:read_until("\n")] })
+    process = start_command("policy")
+    var typed = 0
+    for burst in bursts {
+      process.type_text(upload[typed..typed + 1000 * burst.lines])
+      typed += 1000 * burst.lines
+      wait(1s)
+    }
+
+    process.close_input()
+    expect process.wait_for_exit(10s) == 0
+    for id in 0..3 { expect Exec.stdin_of(id) == upload }
+    expect upload.starts_with(Exec.stdin_of(3))
+  })
+}
+
+test "whatever fails, a checker gets only the upload, and passes only on all of it" with scenarios {
+  with_policy("a b", "all of (a, b)", () => {
+    for name in ["a", "b"] { Exec.register(name, Script { steps: [:read_to_end] }) }
+    result = simulate(() => run_command("policy app"))
+    for id in 0..2 {
+      expect "head\nbody\n".starts_with(Exec.stdin_of(id))
+      expect result.exit_code != 0 or Exec.stdin_of(id) == "head\nbody\n"
     }
   })
 }
