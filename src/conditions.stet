@@ -90,8 +90,10 @@ pub proof fn extremes_bound(condition: Condition, known: [Bool?], passed: [Bool]
   claim if is_met(condition, assuming(known, false)) { is_met(condition, passed) }
   claim if is_met(condition, passed) { is_met(condition, assuming(known, true)) }
 
-  // Every outcome has at least the worst case's passes, and at most the best case's.
+  // Every outcome has at least the worst case's passes.
   passes_only_help(condition, assuming(known, false), passed)
+
+  // It has at most the best case's.
   passes_only_help(condition, passed, assuming(known, true))
 }
 
@@ -200,7 +202,10 @@ pub fn Condition.may_depend_on(
     return true
   }
 
+  // A pass uses up one of the repeated checkers.
   proof split_case(self, known, id, repeated, true)
+
+  // So does a failure.
   proof split_case(self, known, id, repeated, false)
   if splits_left == 0 { return true }
 

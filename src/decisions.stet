@@ -180,9 +180,6 @@ proof fn strict_is_stricter(
   }
 
   claim if is_met(condition, assuming(strict, true)) { is_met(condition, assuming(lenient, true)) }
-
-  conditions.passes_only_help(condition, assuming(strict, false), assuming(lenient, false))
-  conditions.passes_only_help(condition, assuming(strict, true), assuming(lenient, true))
 }
 
 proof fn extreme_could_follow(
@@ -203,8 +200,10 @@ proof fn extreme_could_follow(
   spec filler: Verdict = if outstanding { :pass } else { :fail }
   spec verdicts = answers.map(answer => answer else filler)
 
-  // Giving every outstanding checker that verdict is the extreme case, in both readings.
+  // Giving every outstanding checker that verdict is the extreme case in the strict reading.
   prove passed(verdicts, :strict) == assuming(strict, outstanding)
+
+  // So it is in the lenient one.
   prove passed(verdicts, :lenient) == assuming(lenient, outstanding)
 }
 
@@ -311,9 +310,6 @@ proof fn decided_as_if_unknown(
     == is_met_for(final_decision(condition, as_if_unknown), reading)
 
   spec verdicts = filled_in(answers, outcome).with_item_at(id, if answer { :pass } else { :fail })
-  prove could_follow(verdicts, answers)
-  prove verdicts.with_item_at(id, :unknown) == as_if_unknown
-  prove final_decision(condition, verdicts) == final_decision(condition, as_if_unknown)
   prove passed(verdicts, reading) == outcome.with_item_at(id, answer)
   conditions.passes_only_help(condition, passed(verdicts, :strict), passed(verdicts, :lenient))
 }
@@ -331,6 +327,8 @@ pub proof fn unknowns_decide_nothing(condition: Condition, verdicts: [Verdict], 
   // The truth lies between the strict and the lenient reading of the verdicts.
   conditions.passes_only_help(condition, passed(verdicts, :strict), passed(truth, :strict))
   conditions.passes_only_help(condition, passed(truth, :strict), passed(truth, :lenient))
+
+  // This is the upper bound.
   conditions.passes_only_help(condition, passed(truth, :lenient), passed(verdicts, :lenient))
 }
 
@@ -342,10 +340,12 @@ pub proof fn decisions_need_evidence(condition: Condition, verdicts: [Verdict]) 
   claim if final_decision(condition, verdicts) is :reject { verdicts.has(:fail) }
 
   if not verdicts.has(:pass) {
+    // Read strictly, every checker failed.
     conditions.unanimous_answers_decide(condition, passed(verdicts, :strict), false)
   }
 
   if not verdicts.has(:fail) {
+    // Read leniently, every checker passed.
     conditions.unanimous_answers_decide(condition, passed(verdicts, :lenient), true)
   }
 }

@@ -50,13 +50,6 @@ pub fn Feed.top_up(edit self, spool: Spool, edit processes: Children<CheckerId>)
   }
 
   while @input is :caught_up {
-    invariant @id == old @id and old @sent <= @sent <= spool.size
-    invariant every upload: List<u8> {
-      if spool.reads_as(upload) and (old @queued).is_prefix_of(upload) {
-        @queued.is_prefix_of(upload)
-      }
-    }
-
     match spool.piece_at(@sent) {
       :bytes(bytes) => @offer(bytes, edit processes)
       :not_yet => return

@@ -184,9 +184,6 @@ fn parse_parts(edit input: Scanner, edit declared: List<Declared>) -> List<Condi
   input.expect_token("(")
   var parts = List<Condition>()
   loop {
-    invariant parts.all(part => is_well_formed(part, declared.size))
-    invariant marks_mentions(old declared, declared, parts)
-
     start = next_offset(edit input)
     part = parse_condition(edit input, edit declared)
 

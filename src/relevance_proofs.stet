@@ -60,7 +60,6 @@ proof fn split_case(
   claim if ignores(condition, known, id) { ignores(condition, supposed, id) }
 
   open_is_outstanding(condition, known, repeated)
-  ignored_after_answer(condition, known, id, repeated, answer)
 }
 
 proof fn open_is_outstanding(condition: Condition, known: [Bool?], id: CheckerId) {
@@ -72,24 +71,6 @@ proof fn open_is_outstanding(condition: Condition, known: [Bool?], id: CheckerId
     } by {
       open_is_outstanding(part, known, id)
     }
-  }
-}
-
-proof fn ignored_after_answer(
-  condition: Condition,
-  known: [Bool?],
-  id: CheckerId,
-  other: CheckerId,
-  answer: Bool,
-) {
-  require other < known.size, known[other] is none
-
-  claim if ignores(condition, known, id) {
-    ignores(condition, known.with_item_at(other, answer), id)
-  }
-
-  prove every passed: List<Bool> {
-    if completes(passed, known.with_item_at(other, answer)) { completes(passed, known) }
   }
 }
 
@@ -107,8 +88,11 @@ proof fn open_matters(condition: Condition, known: [Bool?], id: CheckerId, end: 
   open_is_outstanding(condition, known, id)
   if end == 0 {
     spec worst = assuming(known, false)
-    prove completes(worst, known)
+
+    // Its failure gives the worst case.
     prove worst.with_item_at(id, false) == worst
+
+    // Its pass gives the best.
     prove worst.with_item_at(id, true) == assuming(known, true)
   } else if end - 1 == id or known[end - 1] is not none {
     open_matters(condition, known, id, end - 1)
@@ -124,7 +108,6 @@ proof fn open_matters(condition: Condition, known: [Bool?], id: CheckerId, end: 
     }
 
     open_matters(condition, supposed, id, end - 1)
-    ignored_after_answer(condition, known, id, next, answer)
   }
 }
 
@@ -143,10 +126,6 @@ proof fn answer_narrows(condition: Condition, known: [Bool?], other: CheckerId, 
   }
 
   claim if is_met(condition, assuming(supposed, true)) { is_met(condition, assuming(known, true)) }
-
-  passes_only_help(condition, assuming(known, false), assuming(supposed, false))
-  passes_only_help(condition, assuming(supposed, false), assuming(supposed, true))
-  passes_only_help(condition, assuming(supposed, true), assuming(known, true))
 }
 
 proof fn answer_opens_nothing(

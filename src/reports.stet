@@ -47,7 +47,6 @@ pub fn Report.of(policy: Policy, review: Review, given: [Answer?]) -> Report {
     is_settling: settling[id] is not none,
   })
 
-  prove settling_verdicts(rows) == settling
   Report { policy: proof_only(policy), decision, rows }
 }
 

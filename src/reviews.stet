@@ -91,10 +91,6 @@ pub fn Review.settling_answers(self, decision: Decision) -> List<Verdict?> {
 
   var kept = copy @answers
   for id in reverse 0..kept.size {
-    invariant every done in id..kept.size {
-      kept[done] is none or not settles(@condition, kept.with_item_at(done, none), decision)
-    }
-
     var without = copy kept
     without[id] = none
 
@@ -103,31 +99,12 @@ pub fn Review.settling_answers(self, decision: Decision) -> List<Verdict?> {
       if settles(@condition, without.with_item_at(done, none), decision) {
         settles(@condition, kept.with_item_at(done, none), decision)
       }
-    } by {
-      more_answers_settle(
-        @condition,
-        without.with_item_at(done, none),
-        kept.with_item_at(done, none),
-        decision,
-      )
     }
 
     if decisions.decide(@condition, without) == decision { kept = without }
   }
 
   kept
-}
-
-proof fn more_answers_settle(
-  condition: Condition,
-  fewer: [Verdict?],
-  more: [Verdict?],
-  decision: Decision,
-) {
-  require fewer.size == more.size
-  require every id in 0..fewer.size { fewer[id] is none or fewer[id] == more[id] }
-
-  claim if settles(condition, fewer, decision) { settles(condition, more, decision) }
 }
 
 spec fn is_rest_irrelevant(condition: Condition, answers: [Verdict?]) -> Bool {

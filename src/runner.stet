@@ -121,8 +121,6 @@ fn Runner.run(edit self, folders: Folders, arrivals: Arrivals) -> Report {
   }
 
   for id in 0..@runs.size {
-    invariant @feeds.all(feed => feed.sent == 0)
-
     if @review.is_needed[id] {
       @start(id, folders)
       @poll()
@@ -132,11 +130,7 @@ fn Runner.run(edit self, folders: Folders, arrivals: Arrivals) -> Report {
   while tasks.yield_now() {
     invariant all_follow(@feeds, @spool)
 
-    for edit feed in @feeds {
-      invariant all_follow(@feeds, @spool)
-
-      feed.top_up(@spool, edit @processes)
-    }
+    for edit feed in @feeds { feed.top_up(@spool, edit @processes) }
 
     if not @exits.is_empty() {
       @poll()
