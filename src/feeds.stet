@@ -38,10 +38,9 @@ pub fn Feed.top_up(edit self, spool: Spool, edit processes: Children<CheckerId>)
 
   // It holds nothing back, unless the checker takes no more.
   claim if succeeds and @input is :caught_up { @sent == spool.size and not spool.is_complete }
-  claim if old @input is :caught_up and @input is not :caught_up {
-    Children<CheckerId>.close called
-      or Children<CheckerId>.send returned :full
-      or Children<CheckerId>.send returned :closed
+  claim if old @input is :caught_up and @input is :full { Children<CheckerId>.send returned :full }
+  claim if old @input is :caught_up and @input is :closed {
+    Children<CheckerId>.close called or Children<CheckerId>.send returned :closed
   }
 
   // It ends no input but its own, and that only after the whole upload.

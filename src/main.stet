@@ -25,7 +25,7 @@ Options is cli.Cli {
 // Whether a report on the policy that was read has been printed, and this is its decision's code.
 spec fn is_reported(code: u8) -> Bool {
   any policies.parse(_) returned policy {
-    any Report.of(_, _, _) returned report {
+    any review(_, _) returned report {
       report.policy == policy
         and io.write_stdout(report.text().bytes) returned _
         and (code == 0) == (report.decision is :accept)
@@ -45,8 +45,9 @@ table exit_code(decision: Decision) -> u8 {
 fn give_up(reason: LogLine) -> u8 { io.report(2, "enough: {reason}") }
 
 fn review(policy: Policy, options: Options) -> Report {
+  claim if succeeds { result.policy == policy }
   claim if succeeds {
-    result.policy == policy and any Report.of(_, _, _) returned made { made == result }
+    any runner.review(_, _, _, _) returned made { made == result }
   }
 
   var source = io.reader_or_stdin(options.upload?.path()) catch e { fail UploadError.unreadable(e) }

@@ -58,8 +58,9 @@ pub fn review(
   take spool: Spool,
   folders: Folders,
 ) -> Report {
+  claim if succeeds { result.policy == policy }
   claim if succeeds {
-    result.policy == policy and any Report.of(_, _, _) returned made { made == result }
+    any Runner.run(_, _, _) returned made { made == result }
   }
 
   claim Children<CheckerId>.stop_all called
@@ -121,10 +122,7 @@ fn Runner.run(edit self, folders: Folders, arrivals: Arrivals) -> Report {
   }
 
   for id in 0..@runs.size {
-    if @review.is_needed[id] {
-      @start(id, folders)
-      @poll()
-    }
+    if @review.is_needed[id] { @start(id, folders) }
   }
 
   while tasks.yield_now() {
@@ -158,6 +156,9 @@ fn Runner.run(edit self, folders: Folders, arrivals: Arrivals) -> Report {
 fn Runner.start(edit self, id: CheckerId, folders: Folders) {
   // The clock is read first, so a pause during the start can't give the checker more time.
   claim before exec.start(_, _) { Clock.monotonic called }
+
+  // Starting many takes a while, and meanwhile the earlier ones may answer.
+  claim after exec.start(_, _) returned _ { Children<CheckerId>.wait called }
   claim before exec.start(_, options) { options.group == :tree(0s) }
   claim before Children<CheckerId>.add(_, key, _, timeout, stop) {
     key == id and timeout == (old @policy.checkers).get(id)?.timeout and stop.grace == 0s
@@ -183,6 +184,7 @@ fn Runner.start(edit self, id: CheckerId, folders: Folders) {
   }
 
   @feeds[id].input = :caught_up
+  @poll()
 }
 
 // Looks at the checkers without waiting. An answer only counts if it's seen in time, so this has to
