@@ -3,7 +3,8 @@
 ## Open questions about the spec
 - **How does a checker give its verdict?** The spec doesn't say. Here it's the exit code: 0 passes, and the policy names the one code that fails. That code has no default, because Python, Node and Java exit with 1 when they crash, and a crash has to count as unknown.
 - **Does a crash always mean human review?** Here it doesn't. An upload is accepted if the passes alone meet the policy, and rejected if the policy couldn't be met even had every unknown passed. Only what's between goes to a person.
-- **Is an answer late if the program only sees it late?** Here it is. Linux doesn't say when a process ended, so if the program is paused past a checker's limit, that checker has timed out even if it answered in time. That can send an upload to a person, but can't get one accepted or rejected.
+- **Is an answer late if the program only sees it late?** Here it is. Linux doesn't say when a process ended, so if the program is paused or starved of CPU past a checker's limit, that checker has timed out even if it answered in time. That can send an upload to a person, but can't get one accepted or rejected.
+- **Is it worth any amount of work to stop a checker early?** Rule 3 says so, but when checkers are mentioned more than once, the work can double with each. With over 12 of those outstanding, the program may leave one running that can't matter. The decision is the same, and comes no later.
 
 ## Rules that must always hold
 1. An early decision is the one that I'd have got by waiting for every checker, whatever they'd have said.
@@ -14,7 +15,7 @@
 6. When the program has ended, nothing that a checker started is still running.
 
 ## Other rules
-- A checker's time limit runs from its start, and includes any time that it waits for the upload.
+- A checker's time limit runs from just before its start until the program sees it end, and includes any time that it waits for the upload.
 - A checker that could never matter isn't started, and is listed as not needed.
 - Human review can be an early decision too, once no outstanding verdict could lead to anything else.
 - Where several sets of verdicts would settle the decision, the report prefers checkers that come first in the policy. The other verdicts are under "also answered", and which those are depends on timing.

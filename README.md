@@ -37,13 +37,21 @@ An upload is accepted if the passes alone meet the condition, and rejected if it
 A command is quoted as for a shell, but no shell runs it, so `$HOME` and `*` aren't expanded, and an unquoted operator such as `;` or `|` is refused. It starts in the policy's folder, with your rights and no sandbox. When it's no longer needed, it's killed with SIGKILL, along with all that it started.
 
 ## What's proved
-For every condition, and every order of verdicts:
-- A decision is one that no outstanding verdict could overturn, and there is one as soon as that's so.
-- Accept and reject both stand whatever the unknown checkers would have said. Only exit code 0 is a pass, and only the policy's code is a fail.
-- No checker is dismissed while its answer could change the decision, and once all have answered or been dismissed, there is a decision.
-- The verdicts that are picked as settling it were really recorded, and are enough by themselves.
+For every condition, any number of checkers, and every order of verdicts:
+- **The decision.** It's one that no outstanding verdict could overturn. There is one as soon as that's so, and then no checker is waited for.
+- **Unknowns.** Accept and reject both stand whatever the unknown checkers would have said. Only exit code 0 is a pass, only the policy's code is a fail, and neither counts if it's seen after the checker's time limit. No upload is accepted without a pass, or rejected without a fail.
+- **Stopping.** No checker is dismissed while its answer could change the decision, and each is dismissed as soon as it can't. That second half holds while at most 12 outstanding checkers are each mentioned more than once. With more, one may run longer than it had to. After a verdict, a stop is sent to each checker that it dismissed, and to none that's still needed.
+- **The bytes.** Each checker is sent the upload from its start, each byte once and in order, and the program closes its input only after the last. This assumes that the temporary file reads back what was written to it. The proof begins where a chunk is added to that file, and ends where bytes are queued for the checker's pipe.
+- **The report.** The rows under "settled by" are verdicts that were recorded, are enough by themselves, and have none to spare. The printed decision is the review's. Exit codes 0, 1 and 3 come only after that report is printed, and match it, except that `--help` also exits with 0.
+- **The policy.** One that's read has a condition that names only its own checkers, mentions every one, and asks for between one and all of each list. No two checkers share a name.
+
+## What's checked at run time
+The program panics, with no decision and exit code 101, if a checker is started twice, or ends without having been started. It isn't proved never to panic, or always to finish.
 
 ## What's only tested
-- That a checker is dismissed as soon as it can't matter, and that no settling verdict is spare. Both are compared with a model that tries every outcome. If over 12 outstanding checkers are each mentioned more than once, one may run longer than it had to.
-- Reading the policy, passing exits to the proved rules, and printing the report and the exit code.
-- All that touches the system: that each checker gets the same bytes whatever the others do, timeouts, signals, and killing checkers and their descendants. src/main.tests does that on a simulated machine with faults, and test/ with real processes, up to a gigabyte and a hundred checkers.
+- That a policy is read as it was written, and that a shell operator is refused however it's spaced.
+- Carrying the upload from its source to the temporary file, and going on with a checker whose pipe was full.
+- Taking each exit and its time from the system. That includes a program that's paused, and one that's busy with 600 checkers.
+- All that the system does: pipes, signals, killing a checker at its time limit, and killing its descendants.
+
+src/main.tests tries those on a simulated machine with faults, and test/ with real processes, up to a gigabyte. The decision rules are also compared with a separate model that tries every outcome of five checkers.
