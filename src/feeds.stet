@@ -37,6 +37,7 @@ pub fn Feed.top_up(edit self, spool: Spool, edit processes: Children<CheckerId>)
   }
 
   // It holds nothing back, unless the checker takes no more.
+  claim if fails { Spool.piece_at failed _ }
   claim if succeeds and @input is :caught_up { @sent == spool.size and not spool.is_complete }
   claim if old @input is :caught_up and @input is :full { Children<CheckerId>.send returned :full }
   claim if old @input is :caught_up and @input is :closed {

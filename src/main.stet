@@ -62,7 +62,11 @@ fn review(policy: Policy, options: Options) -> Report {
 
 fn run(options: Options) -> u8 {
   claim result == 2 or is_reported(result)
-  claim if review returned _ and io.write_stdout never failed { result != 2 }
+  claim (result == 2)
+    == (io.read_text failed _
+      or policies.parse failed _
+      or review failed _
+      or io.write_stdout failed _)
   claim io.write_stdout.calls.size <= 1
   claim never uses Stdout except [io.write_stdout]
 

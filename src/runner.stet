@@ -154,6 +154,8 @@ fn Runner.run(edit self, folders: Folders, arrivals: Arrivals) -> Report {
 }
 
 fn Runner.start(edit self, id: CheckerId, folders: Folders) {
+  claim exec.start.calls.size == 1
+
   // The clock is read first, so a pause during the start can't give the checker more time.
   claim before exec.start(_, _) { Clock.monotonic called }
 

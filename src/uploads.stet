@@ -115,6 +115,10 @@ pub fn Spool.piece_at(self, offset: Size) -> Piece {
   claim if succeeds { (result is :bytes(_)) == (offset < @size) }
   claim if succeeds and result is :bytes(bytes) { 0 < bytes.size <= @size - offset }
 
+  claim if fails {
+    io.File.read_exact failed _ or io.File.read_exact returned none
+  }
+
   // A piece is what arrived at that offset.
   claim every upload: List<u8> {
     if succeeds and result is :bytes(bytes) and @reads_as(upload) {
