@@ -19,7 +19,7 @@ The usage is `enough [--size BYTES] POLICY [UPLOAD]`. Without UPLOAD it reads st
       tracking
       adverts
 
-It exits with 0 to accept, 1 to reject and 3 for human review. It exits with 2 if there's no decision, as for a bad policy or an upload that can't be read. A pipe whose writer died looks like a finished upload, so pass `--size` if you know how long it should be.
+It exits with 0 to accept, 1 to reject and 3 for human review. It exits with 2 if there's no decision, as for a bad policy, an upload that can't be read, or an upload file that changes during its review. A pipe whose writer died looks like a finished upload, so pass `--size` if you know how long it should be.
 
 ## A policy
     checker size     within 30s  fails with 3  runs ./size.sh 1000000
@@ -50,7 +50,7 @@ The program panics, with no decision and exit code 101, if a checker is started 
 
 ## What's only tested
 - That a policy is read as it was written, and that a shell operator is refused however it's spaced.
-- Carrying the upload from its source to the temporary file, and going on with a checker whose pipe was full.
+- Carrying the upload from its source to the temporary file, noticing that its file has changed, and going on with a checker whose pipe was full.
 - Taking each exit and its time from the system. That includes a program that's paused, and one that's busy with 600 checkers.
 - All that the system does: pipes, signals, killing a checker at its time limit, and killing its descendants.
 

@@ -50,13 +50,13 @@ fn review(policy: Policy, options: Options) -> Report {
     any runner.review(_, _, _, _) returned made { made == result }
   }
 
-  var source = io.reader_or_stdin(options.upload?.path()) catch e { fail UploadError.unreadable(e) }
-
   // Checkers are killed as a matter of course, so they can't be left to remove their own files.
   io.with_temp_folder(scratch => {
     working: Path = "{options.policy.setting().parent_folder()}"
     folders = runner.Folders { working, scratch: io.real_path(scratch) }
-    runner.review(policy, edit source, Spool.new(scratch, options.size), folders)
+    uploads.with_source(options.upload?.path(), (take source) => {
+      runner.review(policy, edit source, Spool.new(scratch, options.size), folders)
+    })
   })
 }
 

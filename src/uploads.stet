@@ -5,6 +5,26 @@ import io
 
 pub const chunk_bytes = 64 << 10
 
+// Calls `review` with a reader of the file at `path`, or else of standard input. If that's a
+// regular file, and it changes meanwhile, this fails, since the checkers haven't seen what it now
+// holds.
+pub fn with_source<T: Owned, E>(
+  path: Path?,
+  review: fn(take io.Reader) -> T fails E | UploadError,
+) -> T {
+  {
+    opened = if path is some(named) { io.open(named) } else { io.open_stdin() }
+    file = opened else return review(io.stdin())
+    if file.stat().kind is :file {
+      file.fail_if_changed(() => review(file.reader()))
+    } else {
+      review(file.reader())
+    }
+  } catch io.Error(e) {
+    fail UploadError.unreadable(e)
+  }
+}
+
 // What one read of the upload's source gave.
 pub type Arrival = bytes(List<u8>) | end | failure(io.Error)
 
