@@ -272,3 +272,11 @@ test "whatever fails, a checker gets only the upload, and passes only on all of 
     }
   })
 }
+
+test "an upload that's named like a request for help doesn't exit as an accepted one does"
+    with scenarios {
+  with_policy("a", "a", () => {
+    Exec.register("a", Script { code: 3 })
+    expect run_command("policy {each("--help", "-h")}").exit_code == 2
+  })
+}
