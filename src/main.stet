@@ -90,8 +90,16 @@ fn run(options: Options) -> u8 {
   exit_code(report.decision)
 }
 
+spec fn has_one_argument() -> Bool {
+  any Env.args() returned arguments { arguments.size == 1 }
+}
+
 fn main() -> u8 {
   claim run returned result or cli.report returned result
+
+  // Callers go by the exit code, so with a policy and an upload, 0 only ever comes from a review.
+  claim result == 2 or run returned result or (result == 0 and has_one_argument())
+  claim Exit.quit never called
 
   options = cli.read<Options>("enough") catch e { return cli.report(e) }
 
