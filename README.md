@@ -19,7 +19,7 @@ The usage is `enough [--size BYTES] POLICY [UPLOAD]`. Without UPLOAD it reads st
       tracking
       adverts
 
-It exits with 0 to accept, 1 to reject and 3 for human review. It exits with 2 if there's no decision, as for a bad policy, an upload that can't be read, or an upload file that changes during its review. A pipe whose writer died looks like a finished upload, so pass `--size` if you know how long it should be.
+It exits with 0 to accept, 1 to reject and 3 for human review. It exits with 2 if there's no decision, as for a bad policy, an upload that can't be read, or an upload file that changes during its review. A pipe whose writer died looks like a finished upload, so pass `--size` if you know how long it should be. If someone else chose the upload's name, write it as `./NAME`, or it could be taken for an option or for `-`, which is standard input.
 
 ## A policy
     checker size     within 30s  fails with 3  runs ./size.sh 1000000
@@ -42,7 +42,7 @@ For every condition, any number of checkers, and every order of verdicts:
 - **Unknowns.** Accept and reject both stand whatever the unknown checkers would have said. Only exit code 0 is a pass, only the policy's code is a fail, and neither counts if it's seen after the checker's time limit. No upload is accepted without a pass, or rejected without a fail.
 - **Stopping.** No checker is dismissed while its answer could change the decision, and each is dismissed as soon as it can't. That second half holds while at most 12 outstanding checkers are each mentioned more than once. With more, one may run longer than it had to. After a verdict, a stop is sent to each checker that it dismissed, and to none that's still needed.
 - **The bytes.** Each checker is sent the upload from its start, each byte once and in order, and the program closes its input only after the last. This assumes that the temporary file reads back what was written to it. The proof begins where a chunk is added to that file, and ends where bytes are queued for the checker's pipe.
-- **The report.** The rows under "settled by" are verdicts that were recorded, are enough by themselves, and have none to spare. The printed decision is the review's. Exit codes 0, 1 and 3 come only after that report is printed, and match it, except that `--help` also exits with 0.
+- **The report.** The rows under "settled by" are verdicts that were recorded, are enough by themselves, and have none to spare. The printed decision is the review's. Exit codes 0, 1 and 3 come only after that report is printed, and match it, except that `--help` exits with 0 when it's the only argument.
 - **The policy.** One that's read has a condition that names only its own checkers, mentions every one, and asks for between one and all of each list. No two checkers share a name.
 
 ## What's checked at run time

@@ -101,7 +101,17 @@ fn main() -> u8 {
   claim result == 2 or run returned result or (result == 0 and has_one_argument())
   claim Exit.quit never called
 
-  options = cli.read<Options>("enough") catch e { return cli.report(e) }
+  options = cli.read<Options>("enough", prints_help: false) catch e {
+    // The help exits with 0, and an upload may be named --help.
+    is_misplaced_help = e.reason is :help and Env.args().size != 1
+    return cli.report(
+      if is_misplaced_help {
+        cli.invalid("enough", "--help has to be the only argument")
+      } else {
+        e
+      }
+    )
+  }
 
   // A signal cancels the review, which then stops its checkers and removes their files.
   (code, received) = sockets.until_signal([:int, :term, :hup], 15s, () => run(options))
