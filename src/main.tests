@@ -280,3 +280,24 @@ test "an upload that's named like a request for help doesn't exit as an accepted
     expect run_command("policy {each("--help", "-h")}").exit_code == 2
   })
 }
+
+test "whatever checkers are named, each has an empty TMPDIR that isn't in another's"
+    with scenarios {
+  names = each("a b", "a A a.", ". .. ...", "1 0 01")
+  with_policy(names, "all of ({names.replace(" ", ", ")})", () => {
+    for name in names.words() { Exec.register(name, Script { steps: [:sleep(2s)] }) }
+    process = start_command("policy app")
+    wait(1s)
+    folders = Exec.start_settings
+      .flat_map(start => start.settings)
+      .filter(setting => setting.name == "TMPDIR")
+      .map(setting => "{setting.value}/")
+    expect folders.size == names.words().count()
+    for folder in folders {
+      expect folders.count(other => other.starts_with(folder)) == 1
+      expect main_host().run_function(() => io.list_names(system.any_path(folder))).is_empty()
+    }
+
+    expect process.wait_for_exit(2s) == 0
+  })
+}
