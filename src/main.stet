@@ -8,6 +8,7 @@ import ./decisions { Decision }
 import ./policies { Policy }
 import ./reports { Report }
 import ./runner
+import ./scratch
 import ./uploads { Spool, UploadError }
 
 // Streams an upload to a policy's checkers, and stops each one when it can no longer affect the
@@ -50,12 +51,11 @@ fn review(policy: Policy, options: Options) -> Report {
     any runner.review(_, _, _, _) returned made { made == result }
   }
 
-  // Checkers are killed as a matter of course, so they can't be left to remove their own files.
-  io.with_temp_folder(scratch => {
-    working: Path = "{options.policy.setting().parent_folder()}"
-    folders = runner.Folders { working, scratch: io.real_path(scratch) }
+  working: Path = "{options.policy.setting().parent_folder()}"
+  scratch.with_folders(policy.checkers.size, (top, temporary) => {
+    folders = runner.Folders { working, temporary }
     uploads.with_source(options.upload?.path(), (take source) => {
-      runner.review(policy, edit source, Spool.new(scratch, options.size), folders)
+      runner.review(policy, edit source, Spool.new(top, options.size), folders)
     })
   })
 }

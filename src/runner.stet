@@ -13,8 +13,8 @@ import ./reports { Report }
 import ./reviews { Review }
 import ./uploads { Arrival, Spool }
 
-// Checkers run in `working`, and get the absolute path `scratch` as their TMPDIR.
-pub data Folders { working: Path, scratch: Text }
+// Checkers run in `working`, and each gets its own absolute path in `temporary` as its TMPDIR.
+pub data Folders { working: Path, temporary: List<Text> }
 
 // A review that was canceled before it reached a decision.
 pub data Interrupted {}
@@ -172,7 +172,7 @@ fn Runner.start(edit self, id: CheckerId, folders: Folders) {
     output: :pipe,
     error: :inherit,
     folder: folders.working,
-    settings: [exec.any_env("TMPDIR", folders.scratch)],
+    settings: [exec.any_env("TMPDIR", folders.temporary[id])],
     // Whatever the checker starts ends with it, even a process that has left its group.
     group: :tree(0s),
   }
