@@ -15,3 +15,25 @@ END
 code=0
 "$PROGRAM" policy upload > out || code=$?
 [ $code = 1 ] || { echo "expected a rejection, but got $code: $(cat out)"; exit 1; }
+
+# Modes only bind root once it has given up the rights that override them.
+bound_by_modes() {
+  if [ "$(id -u)" = 0 ]; then
+    setpriv --bounding-set=-dac_override,-dac_read_search --inh-caps=-all "$@"
+  else
+    "$@"
+  fi
+}
+
+echo "An upload that unpacks to a read-only folder is removed."
+mkdir -p app/lib
+touch app/lib/code
+chmod 555 app/lib
+tar cf app.tar --no-recursion app/lib/code app/lib
+chmod 755 app/lib
+cat > policy <<'END'
+checker unpacks within 1m fails with 3 runs sh -c 'tar xf - -C $TMPDIR'
+accept if unpacks
+END
+bound_by_modes "$PROGRAM" policy app.tar > out
+[ -z "$(ls -A scratch)" ]
