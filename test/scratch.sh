@@ -37,3 +37,50 @@ accept if unpacks
 END
 bound_by_modes "$PROGRAM" policy app.tar > out
 [ -z "$(ls -A scratch)" ]
+
+echo "So is a tree with any modes, and what its links lead to is left alone."
+cat > lock.sh <<'END'
+#!/bin/sh
+set -e
+for outer in 0 1 2 3 4 5 6 7; do
+  for inner in 0 1 2 3 4 5 6 7; do
+    mkdir -p "$TMPDIR/$outer/$inner"
+    touch "$TMPDIR/$outer/$inner/$(printf 'not UTF-8 \377')"
+    ln -s "$PWD/outside" "$TMPDIR/$outer/$inner/link"
+    chmod ${inner}00 "$TMPDIR/$outer/$inner"
+  done
+  chmod ${outer}00 "$TMPDIR/$outer"
+done
+deep=$TMPDIR/deep/$(seq -s / 200)
+mkdir -p "$deep/last"
+chmod 0 "$deep" "$TMPDIR"
+touch locked
+exec sleep "$1"
+END
+chmod +x lock.sh
+mkdir -m 555 outside
+
+expect_nothing_left() {
+  [ -z "$(ls -A scratch)" ] || { echo "left behind: $(ls -A scratch)"; exit 1; }
+  [ "$(stat -c %a outside)" = 555 ]
+  rm locked
+}
+
+write_policy() {
+  echo "checker locks within 1m fails with 3 runs ./lock.sh $1" > policy
+  echo "accept if locks" >> policy
+}
+
+write_policy 0
+bound_by_modes "$PROGRAM" policy upload > out
+expect_nothing_left
+
+echo "That holds after a signal too."
+write_policy 60
+bound_by_modes sh -c 'echo $$ > pid; exec "$PROGRAM" policy upload' > out 2> err &
+timeout 30 sh -c 'until [ -e locked ]; do sleep 0.05; done'
+kill "$(cat pid)"
+code=0
+wait $! || code=$?
+[ $code = 143 ]
+expect_nothing_left
