@@ -1,6 +1,8 @@
 // The review's temporary files. Checkers are killed as a matter of course, so they can't be left to
 // remove their own.
+import file_trees
 import io
+import unix { FileControl }
 
 // Calls `f` with a new folder, and with the absolute paths of `count` empty ones inside it. They're
 // all removed afterward.
@@ -12,6 +14,22 @@ pub fn with_folders<T: Owned, E>(count: Size, f: fn(Path, [Text]) -> T fails E |
       inner.push(io.real_path("{top}/{number}"))
     }
 
-    f(top, inner)
+    made = f(top, inner) catch e {
+      unlock_folders(top)
+      fail e
+    }
+
+    unlock_folders(top)
+    made
   })
+}
+
+// A folder can't be emptied unless it may be read and written, and a checker that unpacks an upload
+// gives its folders whatever modes the upload asks for. No link is followed.
+fn unlock_folders(top: Path) {
+  // If this fails, the removal logs whatever it then has to leave.
+  as_cleanup(() => file_trees.walk_to_edit(top, entry => {
+    if entry.event is :found(:folder) { _ = FileControl.chmod_in(entry.folder, entry.name, 0o700) }
+    :enter
+  })) catch _ {}
 }

@@ -51,9 +51,9 @@ for outer in 0 1 2 3 4 5 6 7; do
   done
   chmod ${outer}00 "$TMPDIR/$outer"
 done
-deep=$TMPDIR/deep/$(seq -s / 200)
-mkdir -p "$deep/last"
-chmod 0 "$deep" "$TMPDIR"
+mkdir -p "$TMPDIR/deep$(printf '/d%.0s' $(seq 1500))"
+find "$TMPDIR/deep" -depth -exec chmod 0 {} +
+chmod 0 "$TMPDIR"
 touch locked
 exec sleep "$1"
 END
@@ -72,7 +72,7 @@ write_policy() {
 }
 
 write_policy 0
-bound_by_modes "$PROGRAM" policy upload > out
+bound_by_modes timeout 30 "$PROGRAM" policy upload > out
 expect_nothing_left
 
 echo "That holds after a signal too."
