@@ -37,3 +37,20 @@ code=0
 "$PROGRAM" policy upload > out || code=$?
 expect_late 2s
 [ "$(grep -c ' pass$' out)" = 600 ]
+
+# A server that the checker has handed its streams to isn't among the processes that end with it.
+echo "A checker that answers in time isn't timed out because something else still has its output."
+cat > policy <<'END'
+checker a within 5s fails with 3 runs sh -c 'echo $$ > pid.new; mv pid.new pid; until [ -e held ]; do sleep 0.05; done; echo malware; exit 3'
+accept if a
+END
+"$PROGRAM" policy upload > out &
+program=$!
+timeout 30 sh -c 'until [ -e pid ]; do sleep 0.05; done'
+exec 3> "/proc/$(cat pid)/fd/1"
+touch held
+code=0
+wait $program || code=$?
+exec 3>&-
+[ $code = 1 ] || { echo "expected a rejection, but got $code: $(cat out)"; exit 1; }
+grep -q 'a  fail     malware' out
