@@ -163,7 +163,10 @@ fn Runner.start(edit self, id: CheckerId, folders: Folders) {
   claim after exec.start(_, _) returned _ { Children<CheckerId>.wait called }
   claim before exec.start(_, options) { options.group == :tree(0s) }
   claim before Children<CheckerId>.add(_, key, _, timeout, stop) {
-    key == id and timeout == (old @policy.checkers).get(id)?.timeout and stop.grace == 0s
+    key == id
+      and timeout == (old @policy.checkers).get(id)?.timeout
+      and stop.grace == 0s
+      and stop.read_after == 0s
   }
 
   checker = @policy.checkers[id]
@@ -181,7 +184,9 @@ fn Runner.start(edit self, id: CheckerId, folders: Folders) {
   started = exec.start(exec.any_program(checker.program, checker.arguments), options)
 
   // With no grace period, a stopped checker can't run on and take part of an upload for all of it.
-  if not @processes.add(id, started, checker.timeout, exec.StopOptions { grace: 0s }) {
+  // Its exit is its answer, so whatever else has its output open isn't waited for.
+  stopping = exec.StopOptions { grace: 0s, read_after: 0s }
+  if not @processes.add(id, started, checker.timeout, stopping) {
     panic("each checker is started once")
   }
 
