@@ -25,3 +25,12 @@ not needed:
   tracking
   adverts
 END
+
+expect_rejected() {
+  code=0
+  printf "$1" | "$PROGRAM" "$example/marketplace.policy" > out || code=$?
+  [ $code = 1 ] && grep -q 'asks for read-sms' out || { echo "$1 got: $(head -n 1 out)"; exit 1; }
+}
+
+echo "The example finds a permission on a last line that has no line break."
+expect_rejected 'license: MIT\npermission: read-sms'
