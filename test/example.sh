@@ -34,3 +34,15 @@ expect_rejected() {
 
 echo "The example finds a permission on a last line that has no line break."
 expect_rejected 'license: MIT\npermission: read-sms'
+
+echo "It finds one wherever it would find a license, however the line is spaced or ended."
+for earlier in '' 'name: x\n' ' \n' '\r\n'; do
+  for space in '' ' ' '\t '; do
+    for ending in '' '\n' '\r\n' ' \n' '\n\nbody\n'; do
+      expect_rejected "${earlier}license: MIT\npermission:${space}read-sms$ending"
+    done
+  done
+done
+
+echo "It looks no further than the manifest."
+printf 'license: MIT\n\npermission: read-sms\n' | "$PROGRAM" "$example/marketplace.policy" > out
