@@ -1,6 +1,5 @@
 #!/bin/sh
-# Fails if the manifest asks to read messages. It reads no further than the manifest.
+# Fails if the manifest asks to read messages. It stops reading where the manifest ends.
 set -e
-while read -r line && [ -n "$line" ]; do
-  if [ "$line" = "permission: read-sms" ]; then echo "asks for read-sms"; exit 3; fi
-done
+line=$(LC_ALL=C sed -En '/^$/q; /^\s*permission:\s*read-sms\s*$/{p;q}')
+if [ -n "$line" ]; then echo "asks for read-sms"; exit 3; fi
