@@ -121,6 +121,11 @@ fn Runner.run(edit self, folders: Folders, arrivals: Arrivals) -> Report {
     any Report.of(_, _, _) returned made { made == result }
   }
 
+  // A checker's time runs from its start, so the upload isn't held back while others are started.
+  claim before Runner.start(_, _, _) {
+    after Runner.start(_, _, _) returned _ { Feed.top_up called }
+  }
+
   for id in 0..@runs.size {
     if @review.is_needed[id] { @start(id, folders) }
   }
