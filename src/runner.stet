@@ -126,31 +126,34 @@ fn Runner.run(edit self, folders: Folders, arrivals: Arrivals) -> Report {
     after Runner.start(_, _, _) returned _ { Feed.top_up called }
   }
 
-  for id in 0..@runs.size {
-    if @review.is_needed[id] { @start(id, folders) }
-  }
-
+  // Starts and verdicts add up, so each turn has at most one of each, and moves the upload along.
+  var next_to_start: Size = 0
   while tasks.yield_now() {
     invariant all_follow(@feeds, @spool)
 
+    if next_to_start < @runs.size {
+      if @review.is_needed[next_to_start] { @start(next_to_start, folders) }
+      next_to_start += 1
+    }
+
     for edit feed in @feeds { feed.top_up(@spool, edit @processes) }
 
-    if not @exits.is_empty() {
+    // The upload is only read as fast as the fastest checker takes it.
+    wants_more = @feeds.any(feed => feed.input is :caught_up)
+    if next_to_start < @runs.size or not @exits.is_empty() {
       @poll()
-    } else if @feeds.any(feed => feed.input is :caught_up) {
-      // The upload is only read as fast as the fastest checker takes it.
+    } else if wants_more {
       _ = tasks.race(() => @processes.wait(), () => queue.wait_for_item(arrivals))
-      if queue.try_pop(arrivals) is :ok(arrival) { @spool.add(arrival) }
     } else {
       @processes.wait()
     }
 
+    if wants_more and queue.try_pop(arrivals) is :ok(arrival) { @spool.add(arrival) }
     @handle_events()
 
     // A checker that ends during a cancel may have been hit by the same signal.
     if tasks.is_canceled() { break }
 
-    // A verdict can take a while to work through, so the checkers are tended between any two.
     if @exits.pop_front() is some(exit) and @review.is_needed[exit.id] { @record(exit) }
     if not @review.is_needed.has(true) { return Report.of(@policy, @review, @given) }
   }
