@@ -16,7 +16,7 @@
 
 ## Other rules
 - A checker's time limit runs from just before its start until the program sees it end, and includes any time that it waits for the upload.
-- A checker that could never matter isn't started, and is listed as not needed.
+- Checkers are started in the policy's order, about a millisecond apart. One that can't matter when its turn comes isn't started, and is listed as not needed.
 - Human review can be an early decision too, once no outstanding verdict could lead to anything else.
 - Where several sets of verdicts would settle the decision, the report prefers checkers that come first in the policy. The other verdicts are under "also answered", and which those are depends on timing.
 - What has been read of the upload is kept in a nameless file in $TMPDIR, so there has to be room for it. It's read a little ahead of the fastest checker, and no further than the decision, so a program that's piping it in may get SIGPIPE.

@@ -175,45 +175,72 @@ pub spec fn repeated_count<T: Exact>(condition: Condition, known: [T?]) -> Int {
 // splits the checker is left running, which can cost time but can't change a decision.
 const max_case_splits = 12
 
-// Returns false only if the outstanding checker `id` can no longer affect the condition.
+// Returns the outstanding checkers `ids`, less those that can no longer affect the condition.
 //
 // An open checker always can, unless another is mentioned twice: b is open in "any of (a, all of
 // (a, b))", and yet makes no difference. So the search tries both answers of any such checker.
 pub fn Condition.may_depend_on(
   self,
   known: [Bool?],
-  id: CheckerId,
+  ids: Set<CheckerId>,
   splits_left: Size = max_case_splits,
-) -> Bool {
-  proved require id < known.size and known[id] is none
+) -> Set<CheckerId> {
+  proved require every id in ids { id < known.size and known[id] is none }
 
-  claim if not result { ignores(self, known, id) }
-  claim if result { is_undecided(self, known) }
-  claim if result and repeated_count(self, known) <= splits_left { not ignores(self, known, id) }
-
-  open = @open_checkers(known)
-  if not open.has(id) {
-    proof closed_is_ignored(self, known, id)
-    return false
+  claim every id: CheckerId {
+    if ids.has(id) and not result.has(id) { ignores(self, known, id) }
   }
 
-  repeated = first_repeated(open.filter(other => other != id)) else {
-    proof open_matters(self, known, id, known.size)
-    return true
+  claim every id: CheckerId {
+    if result.has(id) { ids.has(id) and is_undecided(self, known) }
+  }
+
+  claim every id: CheckerId {
+    if result.has(id) and repeated_count(self, known) <= splits_left {
+      not ignores(self, known, id)
+    }
+  }
+
+  if ids.is_empty() { return Set() }
+  open = @open_checkers(known)
+  asked = ids.intersection(Set.of(open))
+  prove every id in ids {
+    if not asked.has(id) { ignores(self, known, id) }
+  } by {
+    closed_is_ignored(self, known, id)
+  }
+
+  if asked.is_empty() { return asked }
+
+  // A checker's own repeats make no difference to whether it matters.
+  others = open.filter(other => asked.size > 1 or not asked.has(other))
+  repeated = first_repeated(others) else {
+    prove every id in asked { not ignores(self, known, id) } by {
+      open_matters(self, known, id, known.size)
+    }
+
+    return asked
+  }
+
+  if asked.has(repeated) {
+    alone = Set.of([repeated])
+    rest = asked.difference(alone)
+    prove every id: CheckerId { asked.has(id) == (alone.has(id) or rest.has(id)) }
+    return @may_depend_on(known, alone, splits_left).union(@may_depend_on(known, rest, splits_left))
   }
 
   // A pass uses up one of the repeated checkers.
-  proof split_case(self, known, id, repeated, true)
+  proof split_case(self, known, repeated, true)
 
   // So does a failure.
-  proof split_case(self, known, id, repeated, false)
-  if splits_left == 0 { return true }
+  proof split_case(self, known, repeated, false)
+  if splits_left == 0 { return asked }
 
   var supposed = copy known
   supposed[repeated] = true
-  if @may_depend_on(supposed, id, splits_left - 1) { return true }
+  found = @may_depend_on(supposed, asked, splits_left - 1)
   supposed[repeated] = false
-  @may_depend_on(supposed, id, splits_left - 1)
+  found.union(@may_depend_on(supposed, asked.difference(found), splits_left - 1))
 }
 
 fn first_repeated(ids: [CheckerId]) -> CheckerId? {

@@ -95,25 +95,39 @@ pub fn decide(condition: Condition, answers: [Verdict?]) -> Decision? {
   }
 }
 
-// Returns false only if the outstanding checker `id` can no longer affect the decision.
-pub fn may_matter(condition: Condition, answers: [Verdict?], id: CheckerId) -> Bool {
-  proved require id < answers.size and answers[id] is none
+// Returns the outstanding checkers `ids`, less those that can no longer affect the decision.
+pub fn may_matter(
+  condition: Condition,
+  answers: [Verdict?],
+  ids: Set<CheckerId>,
+) -> Set<CheckerId> {
+  proved require every id in ids { id < answers.size and answers[id] is none }
 
-  claim if not result { is_irrelevant(condition, answers, id) }
-  claim if result { not is_settled(condition, answers) }
-  claim if result and has_few_repeats(condition, answers) {
-    not is_irrelevant(condition, answers, id)
+  claim every id in ids { result.has(id) or is_irrelevant(condition, answers, id) }
+  claim every id in result { ids.has(id) and not is_settled(condition, answers) }
+  claim every id in result {
+    if has_few_repeats(condition, answers) { not is_irrelevant(condition, answers, id) }
   }
 
   strict = read_as(answers, :strict)
   lenient = read_as(answers, :lenient)
   proof extremes_decide(condition, answers, strict, lenient)
   proof strict_is_stricter(condition, answers, strict, lenient)
-  proof ignored_is_irrelevant(condition, answers, strict, lenient, id)
-  proof irrelevant_is_ignored(condition, answers, strict, :strict, id)
-  proof irrelevant_is_ignored(condition, answers, lenient, :lenient, id)
+  prove every id in ids {
+    is_irrelevant(condition, answers, id)
+      == (ignores(condition, strict, id) and ignores(condition, lenient, id))
+  } by {
+    ignored_is_irrelevant(condition, answers, strict, lenient, id)
+    irrelevant_is_ignored(condition, answers, strict, :strict, id)
+    irrelevant_is_ignored(condition, answers, lenient, :lenient, id)
+  }
 
-  condition.may_depend_on(strict, id) or condition.may_depend_on(lenient, id)
+  prove conditions.repeated_count(condition, strict)
+    == conditions.repeated_count(condition, answers)
+  prove conditions.repeated_count(condition, lenient)
+    == conditions.repeated_count(condition, answers)
+  found = condition.may_depend_on(strict, ids)
+  found.union(condition.may_depend_on(lenient, ids.difference(found)))
 }
 
 spec fn is_reading_of(known: [Bool?], answers: [Verdict?], reading: Reading) -> Bool {

@@ -31,18 +31,22 @@ test "a decision comes just when every future agrees on it" (seed: u32, answers:
   expect decide(condition, answers) == model.early_decision(condition, answers)
 }
 
+fn matters_alone(condition: Condition, answers: [Verdict?], id: CheckerId) -> Bool {
+  may_matter(condition, answers, Set.of([id])).has(id)
+}
+
 test "a checker stops mattering once its part is settled, though the decision isn't" {
   condition: Condition = :at_least(2, [either, :checker(2)])
-  expect may_matter(condition, [:fail, none, none], 1)
-  expect may_matter(condition, [:unknown, none, none], 1)
-  expect not may_matter(condition, [:pass, none, none], 1)
-  expect may_matter(condition, [:pass, none, none], 2)
+  expect matters_alone(condition, [:fail, none, none], 1)
+  expect matters_alone(condition, [:unknown, none, none], 1)
+  expect not matters_alone(condition, [:pass, none, none], 1)
+  expect matters_alone(condition, [:pass, none, none], 2)
 }
 
 test "a checker that's only mentioned beside one that's enough never matters" {
   condition: Condition = :at_least(1, [:checker(0), both])
-  expect not may_matter(condition, [none, none], 1)
-  expect may_matter(condition, [none, none], 0)
+  expect not matters_alone(condition, [none, none], 1)
+  expect matters_alone(condition, [none, none], 0)
 }
 
 // "All of the first n, or else all of those and one more", where the last never matters.
@@ -56,18 +60,23 @@ fn with_spare_checker(repeated: Size) -> Condition {
 
 test "with over 12 repeated checkers, one that doesn't matter may be kept a while longer" {
   var answers = List<Verdict?>.filled(14, none)
-  expect not may_matter(with_spare_checker(12), answers, 12)
-  expect may_matter(with_spare_checker(13), answers, 13)
+  expect not matters_alone(with_spare_checker(12), answers, 12)
+  expect matters_alone(with_spare_checker(13), answers, 13)
 
   answers[0] = :pass
-  expect not may_matter(with_spare_checker(13), answers, 13)
+  expect not matters_alone(with_spare_checker(13), answers, 13)
 }
 
 test "a checker matters just when some future hangs on it" (seed: u32, answers: [Verdict?; 5]) {
   condition = model.random_condition(seed)
+  var outstanding = Set<CheckerId>(), expected = Set<CheckerId>()
   for id, answer in answers {
     if answer is none {
-      expect may_matter(condition, answers, id) == model.matters(condition, answers, id)
+      outstanding.add(id)
+      if model.matters(condition, answers, id) { expected.add(id) }
+      expect matters_alone(condition, answers, id) == expected.has(id)
     }
   }
+
+  expect may_matter(condition, answers, outstanding) == expected
 }

@@ -1,4 +1,4 @@
-// Why `Condition.may_depend_on` is right, both when it says no and when it says yes.
+// Why `Condition.may_depend_on` is right, both in whom it leaves out and in whom it keeps.
 part of conditions
 
 proof fn closed_is_ignored(condition: Condition, known: [Bool?], id: CheckerId) {
@@ -44,20 +44,16 @@ proof fn closed_changes_nothing(
 }
 
 // Supposing an answer for a repeated checker leaves one fewer of them, and no new outcomes.
-proof fn split_case(
-  condition: Condition,
-  known: [Bool?],
-  id: CheckerId,
-  repeated: CheckerId,
-  answer: Bool,
-) {
+proof fn split_case(condition: Condition, known: [Bool?], repeated: CheckerId, answer: Bool) {
   require open_mentions(condition, known, repeated) > 1
 
   claim repeated < known.size and known[repeated] is none
 
   spec supposed = known.with_item_at(repeated, answer)
   claim repeated_count(condition, supposed) == repeated_count(condition, known) - 1
-  claim if ignores(condition, known, id) { ignores(condition, supposed, id) }
+  claim every id: CheckerId {
+    if ignores(condition, known, id) { ignores(condition, supposed, id) }
+  }
 
   open_is_outstanding(condition, known, repeated)
 }

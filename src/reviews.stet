@@ -62,8 +62,18 @@ fn dismiss_irrelevant(condition: Condition, answers: [Verdict?], edit is_needed:
     }
   }
 
+  var needed = Set<CheckerId>()
   for id in 0..answers.size {
-    if is_needed[id] and not decisions.may_matter(condition, answers, id) { is_needed[id] = false }
+    invariant every each: CheckerId { needed.has(each) == (each < id and is_needed[each]) }
+
+    if is_needed[id] { needed.add(id) }
+  }
+
+  kept = decisions.may_matter(condition, answers, needed)
+  for id in 0..answers.size {
+    invariant every done in 0..id { is_needed[done] == kept.has(done) }
+
+    is_needed[id] = kept.has(id)
   }
 }
 
