@@ -162,7 +162,15 @@ fn Runner.run(edit self, folders: Folders, arrivals: Arrivals) -> Report {
 }
 
 fn Runner.start(edit self, id: CheckerId, folders: Folders) {
+  proved require id < @runs.size and @review.is_needed[id]
+
   claim exec.start.calls.size == 1
+
+  // What runs under a checker's name is its own command.
+  claim before exec.start(command, _) {
+    (old @policy.checkers).get(id) is some(own)
+      and identical(command, exec.any_program(own.program, own.arguments))
+  }
 
   // The clock is read first, so a pause during the start can't give the checker more time.
   claim before exec.start(_, _) { Clock.monotonic called }
