@@ -5,6 +5,9 @@
 - **Does a crash always mean human review?** Here it doesn't. An upload is accepted if the passes alone meet the policy, and rejected if the policy couldn't be met even had every unknown passed. Only what's between goes to a person.
 - **Is an answer late if the program only sees it late?** Here it is. Linux doesn't say when a process ended, so if the program is paused or starved of CPU past a checker's limit, that checker has timed out even if it answered in time. That can send an upload to a person, but can't get one accepted or rejected.
 - **Is it worth any amount of work to stop a checker early?** Rule 3 says so, but when checkers are mentioned more than once, the work can double with each. With over 12 of those outstanding, the program may leave one running that can't matter. The decision is the same, and comes no later.
+- **Should a piped upload need `--size`?** Here it doesn't. So if the program that's piping it in dies, the part that arrived is reviewed as the whole, and may be accepted. Requiring it would rule that out, along with uploads of unknown length.
+- **Should `$WORD` or `*` in a command be refused?** Here they're passed as written. So `./content.sh $BANNED` looks for the text "$BANNED", and passes an upload that has the banned word. Refusing them unless quoted would catch that, but would stop policies with a bare pattern, as in `grep -q end$`, from loading.
+- **Are checkers trusted?** Here they are, and have no sandbox. One that kills its parent, which is the process that watches it, is unknown, but what it started is left running, against rule 6. One that an upload takes over can reach the others' files too.
 
 ## Rules that must always hold
 1. An early decision is the one that I'd have got by waiting for every checker, whatever they'd have said.
@@ -23,5 +26,7 @@
 - If the upload can't be read or stored, or is found not to match `--size`, the checkers are killed and there's no decision. A decision that's settled before then stands.
 - If the upload is a file, and its size or modification time changes before the checkers have all been stopped, there's no decision, not even an early one. Renaming, removing or replacing it is no change: the decision is about the file that was opened. Standard input that's partly read already, or open for writing too, is treated like a pipe.
 - Each checker gets a TMPDIR of its own, which is removed at the end. Checkers write errors to the program's standard error. A remark is cut at 200 bytes, and its control characters are replaced.
+- A running checker takes about four open files. One that starts when the hard limit on those has been reached is unknown.
+- If $TMPDIR is a link that's in /tmp and leads out of it, there's no decision.
 - SIGINT, SIGTERM and SIGHUP stop the checkers, and end the program by that signal with no decision. SIGKILL ends the checkers too, but leaves their TMPDIR, and they may see their input end just before they die.
-- A policy is refused if it never mentions one of its checkers, repeats an item within a list, asks for at least 0 or for more than a list has, has a shell operator in a command (any of ``; & | < > ( ) ` `` that isn't quoted, escaped or in a comment), or nests about 1,000 deep.
+- A policy is refused if it never mentions one of its checkers, repeats an item word for word within a list, asks for at least 0 or for more than a list has, has a shell operator in a command (any of ``; & | < > ( ) ` `` that isn't quoted, escaped or in a comment), or nests about 1,000 deep.

@@ -30,7 +30,7 @@ It exits with 0 to accept, 1 to reject and 3 for human review. It exits with 2 i
 
 Conditions are `all of (…)`, `any of (…)` and `at least N of (…)`. They nest, and may mention a checker more than once. `#` begins a comment.
 
-A checker reads as much of the upload as it likes on standard input, and answers by exiting. 0 is a **pass**, and the code after `fails with` is a **fail**. Any other code, a signal, a timeout or a failure to start is **unknown**. So pick a code that the checker doesn't crash with: Python, Node and Java crash with 1. The first line that it prints is shown beside its verdict.
+A checker reads as much of the upload as it likes on standard input, and answers by exiting. 0 is a **pass**, and the code after `fails with` is a **fail**. Any other code, a signal, a timeout or a failure to start is **unknown**. So pick a code that the checker doesn't crash with: Python, Node and Java crash with 1. The first line that it prints is shown beside a pass or a fail.
 
 An upload is accepted if the passes alone meet the condition, and rejected if it couldn't be met even had every unknown passed. Otherwise it goes to human review.
 
@@ -40,6 +40,7 @@ A command is quoted as for a shell, but no shell runs it, so `$HOME` and `*` are
 For every condition, any number of checkers, and every order of verdicts:
 - **The decision.** It's one that no outstanding verdict could overturn. There is one as soon as that's so, and then no checker is waited for.
 - **Unknowns.** Accept and reject both stand whatever the unknown checkers would have said. Only exit code 0 is a pass, only the policy's code is a fail, and neither counts if it's seen after the checker's time limit. No upload is accepted without a pass, or rejected without a fail.
+- **Starting.** A checker is only started while it's still needed, and with its own command.
 - **Stopping.** No checker is dismissed while its answer could change the decision, and each is dismissed as soon as it can't. That second half holds while at most 12 outstanding checkers are each mentioned more than once. With more, one may run longer than it had to. After a verdict, a stop is sent to each checker that it dismissed, and to none that's still needed.
 - **The bytes.** Each checker is sent the upload from its start, each byte once and in order, and the program closes its input only after the last. This assumes that the temporary file reads back what was written to it. The proof begins where a chunk is added to that file, and ends where bytes are queued for the checker's pipe.
 - **The report.** The rows under "settled by" are verdicts that were recorded, are enough by themselves, and have none to spare. The printed decision is the review's. Exit codes 0, 1 and 3 come only after that report is printed, and match it, except that `--help` exits with 0 when it's the only argument.
@@ -51,7 +52,8 @@ The program panics, with no decision and exit code 101, if a checker is started 
 ## What's only tested
 - That a policy is read as it was written, and that a shell operator is refused however it's spaced.
 - Carrying the upload from its source to the temporary file, noticing that its file has changed, and going on with a checker whose pipe was full.
+- That every needed checker is started, and gets the upload in good time, even among 1,000.
 - Taking each exit and its time from the system. That includes a program that's paused, and one that's busy with 600 checkers.
-- All that the system does: pipes, signals, killing a checker at its time limit, and killing its descendants.
+- All that the system does: pipes, signals, killing a checker at its time limit, killing its descendants, and making and removing its TMPDIR.
 
 src/main.tests tries those on a simulated machine with faults, and test/ with real processes, up to a gigabyte. The decision rules are also compared with a separate model that tries every outcome of five checkers.
