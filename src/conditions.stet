@@ -204,6 +204,8 @@ pub fn Condition.may_depend_on(
   if ids.is_empty() { return Set() }
   open = @open_checkers(known)
   asked = ids.intersection(Set.of(open))
+
+  // A checker that has a settled condition above each of its mentions can't matter.
   prove every id in ids {
     if not asked.has(id) { ignores(self, known, id) }
   } by {

@@ -81,7 +81,6 @@ proof fn open_matters(condition: Condition, known: [Bool?], id: CheckerId, end: 
   claim not ignores(condition, known, id)
   decreases end
 
-  open_is_outstanding(condition, known, id)
   if end == 0 {
     spec worst = assuming(known, false)
 

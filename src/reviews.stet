@@ -70,11 +70,7 @@ fn dismiss_irrelevant(condition: Condition, answers: [Verdict?], edit is_needed:
   }
 
   kept = decisions.may_matter(condition, answers, needed)
-  for id in 0..answers.size {
-    invariant every done in 0..id { is_needed[done] == kept.has(done) }
-
-    is_needed[id] = kept.has(id)
-  }
+  for id in 0..answers.size { is_needed[id] = kept.has(id) }
 }
 
 // Returns the decision, or none while an outstanding verdict could change it.
