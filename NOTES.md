@@ -26,7 +26,7 @@
 - If the upload can't be read or stored, or is found not to match `--size`, the checkers are killed and there's no decision. A decision that's settled before then stands.
 - If the upload is a file, and its size or modification time changes before the checkers have all been stopped, there's no decision, not even an early one. Renaming, removing or replacing it is no change: the decision is about the file that was opened. Standard input that's partly read already, or open for writing too, is treated like a pipe.
 - Each checker gets a TMPDIR of its own, which is removed at the end. Checkers write errors to the program's standard error. A remark is cut at 200 bytes, and its control characters are replaced.
-- A running checker takes about five open files. One that starts when the hard limit on those has been reached is unknown.
+- A running checker takes about four open files. One that starts when the hard limit on those has been reached is unknown.
 - If $TMPDIR is a link that's in /tmp and leads out of it, there's no decision.
 - SIGINT, SIGTERM and SIGHUP stop the checkers, and end the program by that signal with no decision. SIGKILL ends the checkers too, but leaves their TMPDIR, and they may see their input end just before they die.
 - A policy is refused if it never mentions one of its checkers, repeats an item word for word within a list, asks for at least 0 or for more than a list has, has a shell operator in a command (any of ``; & | < > ( ) ` `` that isn't quoted, escaped or in a comment), or nests about 1,000 deep.
