@@ -1,28 +1,24 @@
 # Notes
 
 ## Open questions about the spec
-- **How does a checker give its verdict?** The spec doesn't say. Here it's the exit code: 0 passes, and the policy names the one code that fails. That code has no default, because Python, Node and Java exit with 1 when they crash, and a crash has to count as unknown.
-- **Does a crash always mean human review?** Here it doesn't. An upload is accepted if the passes alone meet the policy, and rejected if the policy couldn't be met even had every unknown passed. Only what's between goes to a person.
-- **Is an answer late if the program only sees it late?** Here it is. Linux doesn't say when a process ended, so if the program is paused or starved of CPU past a checker's limit, that checker has timed out even if it answered in time. That can send an upload to a person, but can't get one accepted or rejected.
-- **Is it worth any amount of work to stop a checker early?** Rule 3 says so, but when checkers are mentioned more than once, the work can double with each. With over 12 of those outstanding, the program may leave one running that can't matter. The decision is the same, and comes no later.
-- **Should a piped upload need `--size`?** Here it doesn't. So if the program that's piping it in dies, the part that arrived is reviewed as the whole, and may be accepted. Requiring it would rule that out, along with uploads of unknown length.
 - **Should `$WORD` or `*` in a command be refused?** Here they're passed as written. So `./content.sh $BANNED` looks for the text "$BANNED", and passes an upload that has the banned word. Refusing them unless quoted would catch that, but would stop policies with a bare pattern, as in `grep -q end$`, from loading.
 - **Are checkers trusted?** Here they are, and have no sandbox. One that kills its parent, which is the process that watches it, is unknown, but what it started is left running, against rule 6. One that an upload takes over can reach the others' files too.
 
 ## Rules that must always hold
 1. An early decision is the one that I'd have got by waiting for every checker, whatever they'd have said.
 2. A checker that crashes, times out or can't start never gets an upload accepted, and never gets one rejected.
-3. A checker is never stopped while its answer could change the decision, and is stopped as soon as it can't.
+3. A checker is never stopped while its answer could change the decision, and is stopped as soon as it can't. But with over 12 checkers outstanding that are each mentioned more than once, one may run longer than it had to.
 4. Every checker gets the same upload, in order and for as long as it reads, whatever the others do. None sees its input end before the upload has.
 5. The verdicts that I'm told settled the decision are enough to settle it, and none of them is spare.
 6. When the program has ended, nothing that a checker started is still running.
 
 ## Other rules
-- A checker's time limit runs from just before its start until the program sees it end, and includes any time that it waits for the upload.
+- A checker's time limit runs from just before its start until the program sees it end, and includes any time that it waits for the upload. An answer that's seen late is late, so if the program is paused or starved of CPU past a checker's limit, that checker has timed out even if it answered in time.
 - Checkers are started in the policy's order, about a millisecond apart. One that can't matter when its turn comes isn't started, and is listed as not needed.
 - Human review can be an early decision too, once no outstanding verdict could lead to anything else.
 - Where several sets of verdicts would settle the decision, the report prefers checkers that come first in the policy. The other verdicts are under "also answered", and which those are depends on timing.
 - What has been read of the upload is kept in a nameless file in $TMPDIR, so there has to be room for it. It's read a little ahead of the fastest checker, and no further than the decision, so a program that's piping it in may get SIGPIPE.
+- A piped upload doesn't need `--size`. Without it, whatever arrives before the pipe closes is reviewed as the whole, and may be accepted.
 - If the upload can't be read or stored, or is found not to match `--size`, the checkers are killed and there's no decision. A decision that's settled before then stands.
 - If the upload is a file, and its size or modification time changes before the checkers have all been stopped, there's no decision, not even an early one. Renaming, removing or replacing it is no change: the decision is about the file that was opened. Standard input that's partly read already, or open for writing too, is treated like a pipe.
 - Each checker gets a TMPDIR of its own, which is removed at the end. Checkers write errors to the program's standard error. A remark is cut at 200 bytes, and its control characters are replaced.
