@@ -1,8 +1,8 @@
 # Notes
 
 ## Open questions about the spec
+- **May a daemon that no checker started be killed?** The program can begin with children of its own, such as the gpg in `enough POLICY < <(gpg -d app)`, and it leaves those alone. But if one of them leaves a daemon behind during the review, as gpg may its agent, Linux doesn't say whose orphan that is. Here it's killed at the end, so that rule 6 holds. A plain pipe, as in `gpg -d app | enough POLICY`, isn't affected.
 - **Should `$WORD` or `*` in a command be refused?** Here they're passed as written. So `./content.sh $BANNED` looks for the text "$BANNED", and passes an upload that has the banned word. Refusing them unless quoted would catch that, but would stop policies with a bare pattern, as in `grep -q end$`, from loading.
-- **Are checkers trusted?** Here they are, and have no sandbox. One that kills its parent, which is the process that watches it, is unknown, but what it started is left running, against rule 6. One that an upload takes over can reach the others' files too.
 
 ## Rules that must always hold
 1. An early decision is the one that I'd have got by waiting for every checker, whatever they'd have said.
@@ -10,7 +10,7 @@
 3. A checker is never stopped while its answer could change the decision, and is stopped as soon as it can't. But with over 12 checkers outstanding that are each mentioned more than once, one may run longer than it had to.
 4. Every checker gets the same upload, in order and for as long as it reads, whatever the others do. None sees its input end before the upload has.
 5. The verdicts that I'm told settled the decision are enough to settle it, and none of them is spare.
-6. When the program has ended, nothing that a checker started is still running.
+6. When the program has ended, nothing that a checker started is still running, even if that checker killed its parent. README.md gives the limits.
 
 ## Other rules
 - A checker's time limit runs from just before its start until the program sees it end, and includes any time that it waits for the upload. An answer that's seen late is late, so if the program is paused or starved of CPU past a checker's limit, that checker has timed out even if it answered in time.
@@ -22,7 +22,10 @@
 - If the upload can't be read or stored, or is found not to match `--size`, the checkers are killed and there's no decision. A decision that's settled before then stands.
 - If the upload is a file, and its size or modification time changes before the checkers have all been stopped, there's no decision, not even an early one. Renaming, removing or replacing it is no change: the decision is about the file that was opened. Standard input that's partly read already, or open for writing too, is treated like a pipe.
 - Each checker gets a TMPDIR of its own, which is removed at the end. Checkers write errors to the program's standard error. A remark is cut at 200 bytes, and its control characters are replaced.
+- Checkers are trusted. One that an upload takes over can reach the others' files too.
+- A checker that kills its parent is unknown. What it started runs on until the review ends, and is killed before the decision is printed. A process that the program has no right to kill is named on standard error, and one that's stuck in the kernel is given up on after 10 s. The decision stands in both cases.
+- If the system won't pass orphaned processes to the program, as on a Linux without /proc, no checker starts and there's no decision.
 - A running checker takes about four open files. One that starts when the hard limit on those has been reached is unknown.
 - If $TMPDIR is a link that's in /tmp and leads out of it, there's no decision.
-- SIGINT, SIGTERM and SIGHUP stop the checkers, and end the program by that signal with no decision. SIGKILL ends the checkers too, but leaves their TMPDIR, and they may see their input end just before they die.
+- SIGINT, SIGTERM and SIGHUP stop the checkers, and end the program by that signal with no decision. SIGKILL ends the checkers too, but leaves their TMPDIR and the processes of any that killed its parent, and they may see their input end just before they die.
 - A policy is refused if it never mentions one of its checkers, repeats an item word for word within a list, asks for at least 0 or for more than a list has, has a shell operator in a command (any of ``; & | < > ( ) ` `` that isn't quoted, escaped or in a comment), or nests about 1,000 deep.

@@ -36,6 +36,8 @@ An upload is accepted if the passes alone meet the condition, and rejected if it
 
 A command is quoted as for a shell, but no shell runs it, so `$HOME` and `*` aren't expanded, and an unquoted operator such as `;` or `|` is refused. It starts in the policy's folder, with your rights and no sandbox. When it's no longer needed, it's killed with SIGKILL, along with all that it started.
 
+When `enough` has ended, nothing that a checker started is still running, even if that checker killed its parent. That isn't promised if `enough` itself is also killed with SIGKILL, or for a process that it has no right to kill, along with what's running under that one.
+
 ## What's proved
 For every condition, any number of checkers, and every order of verdicts:
 - **The decision.** It's one that no outstanding verdict could overturn. There is one as soon as that's so, and then no checker is waited for.
@@ -54,6 +56,6 @@ The program panics, with no decision and exit code 101, if a checker is started 
 - Carrying the upload from its source to the temporary file, noticing that its file has changed, and going on with a checker whose pipe was full.
 - That every needed checker is started, and gets the upload in good time, even among 1,000.
 - Taking each exit and its time from the system. That includes a program that's paused, and one that's busy with 600 checkers.
-- All that the system does: pipes, signals, killing a checker at its time limit, killing its descendants, and making and removing its TMPDIR.
+- All that the system does: pipes, signals, killing a checker at its time limit, killing its descendants even if it has killed its parent, and making and removing its TMPDIR.
 
 src/main.tests tries those on a simulated machine with faults, and test/ with real processes, up to a gigabyte. The decision rules are also compared with a separate model that tries every outcome of five checkers.

@@ -1,10 +1,12 @@
 // enough [--size BYTES] POLICY [UPLOAD]
 import cli
+import exec
 import io
 import scan
 import sockets
 import system
 import ./decisions { Decision }
+import ./leftovers
 import ./policies { Policy }
 import ./reports { Report }
 import ./runner
@@ -51,11 +53,17 @@ fn review(policy: Policy, options: Options) -> Report {
     any runner.review(_, _, _, _) returned made { made == result }
   }
 
+  // A checker's orphans come to this program, which looks for them however the review ends.
+  claim before exec.start(_, _) { Exec.adopt_orphans returned :done }
+  claim after exec.start(_, _) returned _ { Exec.adopted called }
+
   working: Path = "{options.policy.setting().parent_folder()}"
   scratch.with_folders(policy.checkers.size, (top, temporary) => {
     folders = runner.Folders { working, temporary }
     uploads.with_source(options.upload?.path(), (take source) => {
-      runner.review(policy, edit source, Spool.new(top, options.size), folders)
+      leftovers.with_cleanup(() => {
+        runner.review(policy, edit source, Spool.new(top, options.size), folders)
+      })
     })
   })
 }
@@ -82,6 +90,7 @@ fn run(options: Options) -> u8 {
     return match e {
       UploadError(cause) => give_up("{cause}")
       io.Error(cause) => give_up("can't make a temporary folder: {cause}")
+      leftovers.CantAdopt(cause) => give_up("can't keep track of processes: {cause.reason}")
       runner.Interrupted(_) => give_up("interrupted before a decision")
     }
   }

@@ -1,5 +1,5 @@
 // These tests run the real main on a simulated machine, with scripted checkers and simulated time.
-import exec { Script }
+import exec { Orphan, Script }
 import server/scenarios { CommandResult, main_host, run_command, start_command, wait }
 import ./decisions { Verdict }
 import ./model
@@ -204,6 +204,61 @@ test "a signal stops the checkers, and gives no decision" with scenarios {
     expect process.wait_for_exit(1s) == 143
     expect process.stdout() == "" and Exec.signals.has(:kill)
     expect process.stderr() == "enough: interrupted before a decision\n"
+  })
+}
+
+fn orphan(pid: Int) -> Orphan { Orphan { pid, is_running: true, ignores_signals: true } }
+
+test "leftovers are killed, but not a child that the program began with" with scenarios {
+  with_policy("a", "a", () => {
+    Exec.orphans.push(orphan(500))
+    Exec.register("a", Script { steps: [:sleep(2s)] })
+    process = start_command("policy app")
+    wait(1s)
+    Exec.orphans.append([orphan(501), orphan(502)])
+    expect process.wait_for_exit(2s) == 0 and process.stderr() == ""
+    expect Exec.orphans.map(left => (left.pid, left.is_running)) == [(500, true)]
+  })
+}
+
+test "a leftover that may not be killed is named and not waited for, and the rest are killed"
+    with scenarios {
+  with_policy("a", "a", () => {
+    Exec.register("a", Script { steps: [:sleep(2s)] })
+    process = start_command("policy app")
+    wait(1s)
+    Exec.orphans.append([orphan(501), orphan(502)])
+    Exec.signal_adopted.answer_next(:failed(:denied))
+    expect process.wait_for_exit(2s) == 0
+    expect process.stderr()
+      == "enough: process 501 is left running, since there's no right to kill it\n"
+    expect Exec.orphans.map(left => left.pid) == [501]
+  })
+}
+
+test "a leftover that never dies doesn't hold the decision back for good" with scenarios {
+  with_policy("a", "a", () => {
+    Exec.register("a", Script { steps: [:sleep(2s)] })
+    process = start_command("policy app")
+    wait(1s)
+    Exec.orphans.push(orphan(501))
+
+    // It's sent a signal every millisecond, until over ten seconds have passed.
+    for _ in 0..10_002 { Exec.signal_adopted.answer_next(:done) }
+    expect process.wait_for_exit(12s) == 0
+    expect process.stderr().starts_with("enough: something that a checker started may still be")
+  })
+}
+
+test "no checker starts if its leftovers couldn't be found" with scenarios {
+  with_policy("a", "a", () => {
+    Exec.adopt_orphans.answer_next(:failed(:unsupported))
+    expect run_command("policy app") == CommandResult {
+      exit_code: 2,
+      stderr: "enough: can't keep track of processes: the disk or system doesn't support that\n",
+    }
+
+    expect Exec.calls.is_empty()
   })
 }
 

@@ -37,6 +37,31 @@ settled by:
   a  unknown  killed by signal 9
 END
 
+echo "Another checker's daemon is undisturbed, and so is a child that the program began with."
+cat > keeps.sh <<'END'
+(setsid sh -c 'until [ -e asked ]; do sleep 0.05; done; touch answered' &)
+until [ -e watcher ] && ! grep -qs '^State:.[^Z]' "/proc/$(cat watcher)/status"; do sleep 0.05; done
+sleep 0.2
+touch asked
+until [ -e answered ]; do sleep 0.05; done
+END
+cat > policy <<'END'
+checker a within 30s fails with 3 runs sh -c 'echo $PPID > new; mv new watcher; exec sh leaves.sh'
+checker b within 30s fails with 3 runs sh keeps.sh
+accept if any of (a, b)
+END
+mkfifo report
+sh -c 'cat < report > copy.new && mv copy.new copy & exec "$PROGRAM" policy upload > report'
+expect_all_gone
+timeout 30 sh -c 'until [ -e copy ]; do sleep 0.05; done'
+diff copy - <<'END'
+accept
+settled by:
+  b  pass
+also answered:
+  a  unknown  killed by signal 9
+END
+
 # All that this checker starts shares its lock, so the lock is free just when they're all gone.
 cat > litter.sh <<'END'
 exec 9> lock
@@ -70,7 +95,7 @@ END
   env --default-signal=INT,HUP "$PROGRAM" --size 1 policy < pipe > out 2> err &
   program=$!
   exec 3> pipe
-  # A checker dies with its parent, so it may not get to say that it has sent the signal.
+  # A checker dies with its parent, so it can't say when it has sent the signal.
   timeout 30 sh -c 'until [ -e nested ]; do sleep 0.01; done'
   sleep 0.1
 }
