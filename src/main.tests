@@ -68,6 +68,28 @@ test "a bad policy or a missing file gives no decision, and starts nothing" with
   })
 }
 
+test "a command that expects a shell to expand it gives no decision, and starts nothing"
+    with scenarios {
+  command = each(
+    "sh content.sh $BANNED",
+    `sh content.sh "${BANNED}"`,
+    "sh content.sh \"`cat banned`\"",
+    "grep -qvf lists/*.txt",
+    "grep -qvf ~/banned",
+  )
+
+  text = policy("a b", "all of (a, b)").replace("runs b", "runs {command}")
+  scenarios.run(main, autostart: false, files: [("policy", text)], () => {
+    for program in ["a", "sh", "grep"] { Exec.register(program, Script {}) }
+    expect run_command("policy", input: "name: dice\n\nplay casino\n") == CommandResult {
+      exit_code: 2,
+      stderr: "enough: policy:2:38: no shell expands this command, so use single quotes if the text is meant as written, or else write sh -c '...'\n",
+    }
+
+    expect Exec.calls.is_empty()
+  })
+}
+
 test "a checker is stopped once it can't matter, while the review goes on" with scenarios {
   with_policy("a b c", "all of (any of (a, b), c)", () => {
     Exec.register("a", Script { steps: [:sleep(10s)] })

@@ -78,6 +78,13 @@ test "an operator in a comment isn't mistaken for a quoted one in the command" {
   expect problem_running("tr -d '|'  # Not a | b.") == "none"
 }
 
+test "what a shell wouldn't expand is passed as written" {
+  command = `echo end$ "end$" \$A "\$B" ` + "'$C `d`'" + ` \* "*?[" a~b "~" 5$ # $X *`
+  expect parse("checker a within 1s fails with 1 runs {command}\naccept if a").checkers[0].arguments
+    == ["end$", "end$", "$A", "$B", "$C `d`", "*", "*?[", "a~b", "~", "5$"]
+  expect problem_running(`sh -c 'w=poker; ! grep -q "$w" && echo "no $w"'`) == "none"
+}
+
 // The pieces of a command. Each leaves no quote open, so they can come in any order.
 table Fragment      | text: Str {
   letter            | "é"
