@@ -85,27 +85,99 @@ test "what a shell wouldn't expand is passed as written" {
   expect problem_running(`sh -c 'w=poker; ! grep -q "$w" && echo "no $w"'`) == "none"
 }
 
-// The pieces of a command. Each leaves no quote open, so they can come in any order.
-table Fragment      | text: Str {
-  letter            | "é"
-  space             | " "
-  operator          | ";"
-  escaped           | `\;`
-  escaped_backslash | `\\`
-  escaped_quote     | `\'`
-  single_quoted     | `'; "\'`
-  double_quoted     | `"\"; #'"`
-  dollar_quoted     | `$'\';'`
-  hash_in_a_word    | "a#"
-  comment           | " #"
+const needs_expansion = "1:38: no shell expands this command, so use single quotes if the text is meant as written, or else write sh -c '...'"
+
+test "whatever a shell would expand is refused, in the program's name too" {
+  word = each(
+    "$A",
+    "$\{A}",
+    "a$1",
+    "$$",
+    "$#",
+    "$-",
+    "$é",
+    "$/",
+    `$\ `,
+    "$\r ",
+    `$'a'`,
+    `$"a"`,
+    `$""`,
+    `"$A"`,
+    `"a $(b)"`,
+    `"$'"`,
+    `"$\""`,
+    `"'$A'"`,
+    `"\\$A"`,
+    `\\$A`,
+    "a#$A",
+    `""#$A`,
+    "\"`a`\"",
+    "*",
+    "a?",
+    "[",
+    `"a"*`,
+    `'\'*`,
+    "~",
+    "~/a",
+    "~a",
+  )
+
+  expect problem_running("{each("", "x ", "x\t", "x\r", "x '' ")}{word}") == needs_expansion
 }
 
-test "a command is refused just when it has a bare operator before any comment" (
+test "a lone dollar sign, or a tilde inside a word, is no expansion" {
+  word = each("$", "a$\tb", `"$"`, `"$"a`, `"$ a"`, `"$ #"`, `\~`, `''~`, `""~`, `a\ ~`, `" ~"`)
+  expect problem_running("x {word}{each("", " ", "\r", " # $A")}") == "none"
+}
+
+test "a tilde in an assignment is refused just where a shell would expand it" {
+  assignment = each("A=~", "_a1=~/b", "PATH=/bin:~/bin", `A="b c":~`)
+  expect problem_running("{each("", "B=c ", "! ", "export ", "'readonly' B ")}{assignment} x")
+    == needs_expansion
+  expect problem_running("{each("x", "env", "./a=b")} {assignment}") == "none"
+  expect problem_running(each("A=b~", "A=b=~", `A=\~`, `A=b\:~`, "A=''~", "1=~", `"A"=~`, "=~"))
+    == "none"
+}
+
+// The pieces of a command, and the problem that each is. None leaves a quote open or depends on its
+// neighbors, so they can come in any order.
+table Fragment      | text: Str         | problem: Str? {
+  letter            | "é"               | none
+  space             | " "               | none
+  operator          | ";"               | needs_shell
+  escaped           | `\;`              | none
+  escaped_backslash | `\\`              | none
+  escaped_quote     | `\'`              | none
+  single_quoted     | `'; "\'`          | none
+  double_quoted     | `"\"; #'"`        | none
+  dollar_quoted     | `$'\';'`          | needs_expansion
+  hash_in_a_word    | "a#"              | none
+  comment           | " #"              | "none"
+  variable          | "$a"              | needs_expansion
+  quoted_variable   | `"'$a'"`          | needs_expansion
+  quoted_backtick   | "\"`\""           | needs_expansion
+  pattern           | "?"               | needs_expansion
+  home              | " ~"              | needs_expansion
+  tilde_in_a_word   | "a~"              | none
+  last_dollar       | "$ a"             | none
+  escaped_specials  | "\\$a\\*\\`"      | none
+  literal_specials  | "'$a ~*`'"        | none
+  quoted_specials   | "\"\\$a\\` ~*$\"" | none
+}
+
+test "a command is refused just when it has an operator or an expansion before any comment" (
   fragments: List<Fragment>,
 ) {
+  // Most long lists have a problem early on, so this also tries all the harmless ones before each.
+  var harmless = "x"
+  for fragment in fragments {
+    expect problem_running(harmless + fragment.text) == (fragment.problem else "none")
+    if fragment.problem is none { harmless.add(fragment.text) }
+  }
+
   line = "x" + fragments.map(fragment => fragment.text).join("")
-  first = fragments.first_where(fragment => fragment is :operator | :comment)
-  expect problem_running(line) == if first is some(:operator) { needs_shell } else { "none" }
+  problems = fragments.filter_map(fragment => fragment.problem)
+  expect problem_running(line) == (problems.first() else "none")
 }
 
 fn problem_in(condition: Str) -> Text {
