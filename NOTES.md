@@ -2,7 +2,6 @@
 
 ## Open questions about the spec
 - **May a daemon that no checker started be killed?** The program can begin with children of its own, such as the gpg in `enough POLICY < <(gpg -d app)`, and it leaves those alone. But if one of them leaves a daemon behind during the review, as gpg may its agent, Linux doesn't say whose orphan that is. Here it's killed at the end, so that rule 6 holds. A plain pipe, as in `gpg -d app | enough POLICY`, isn't affected.
-- **Should `$WORD` or `*` in a command be refused?** Here they're passed as written. So `./content.sh $BANNED` looks for the text "$BANNED", and passes an upload that has the banned word. Refusing them unless quoted would catch that, but would stop policies with a bare pattern, as in `grep -q end$`, from loading.
 
 ## Rules that must always hold
 1. An early decision is the one that I'd have got by waiting for every checker, whatever they'd have said.
@@ -11,6 +10,7 @@
 4. Every checker gets the same upload, in order and for as long as it reads, whatever the others do. None sees its input end before the upload has.
 5. The verdicts that I'm told settled the decision are enough to settle it, and none of them is spare.
 6. When the program has ended, nothing that a checker started is still running, even if that checker killed its parent. README.md gives the limits.
+7. If a policy loads, none of its commands has a word that a POSIX shell would have expanded.
 
 ## Other rules
 - A checker's time limit runs from just before its start until the program sees it end, and includes any time that it waits for the upload. An answer that's seen late is late, so if the program is paused or starved of CPU past a checker's limit, that checker has timed out even if it answered in time.
@@ -29,3 +29,4 @@
 - If $TMPDIR is a link that's in /tmp and leads out of it, there's no decision.
 - SIGINT, SIGTERM and SIGHUP stop the checkers, and end the program by that signal with no decision. SIGKILL ends the checkers too, but leaves their TMPDIR and the processes of any that killed its parent, and they may see their input end just before they die.
 - A policy is refused if it never mentions one of its checkers, repeats an item word for word within a list, asks for at least 0 or for more than a list has, has a shell operator in a command (any of ``; & | < > ( ) ` `` that isn't quoted, escaped or in a comment), or nests about 1,000 deep.
+- By rule 7, an unquoted `~` is also refused just after the `=` or a `:` of an assignment such as `PATH=~/bin`, if the command begins with an assignment, `!`, `command`, `export` or `readonly`. In any other command, as in `env A=~/b scan`, it's passed as written, and so are braces, as in `{a,b}`, which bash would expand.

@@ -34,7 +34,15 @@ A checker reads as much of the upload as it likes on standard input, and answers
 
 An upload is accepted if the passes alone meet the condition, and rejected if it couldn't be met even had every unknown passed. Otherwise it goes to human review.
 
-A command is quoted as for a shell, but no shell runs it, so `$HOME` and `*` aren't expanded, and an unquoted operator such as `;` or `|` is refused. It starts in the policy's folder, with your rights and no sandbox. When it's no longer needed, it's killed with SIGKILL, along with all that it started.
+A command is quoted as for a shell, but no shell runs it, and nothing in it is expanded. So a policy is refused if a command has one of these, outside a comment and not escaped by a backslash:
+- An unquoted operator, such as `;` or `|`.
+- A `$` that's unquoted or in double quotes, unless a space, a tab, the end of the line or the closing double quote comes next. So `end$` loads, but `$WORD` and `$'\t'` don't.
+- A backtick in double quotes.
+- An unquoted `*`, `?` or `[`, or an unquoted `~` that begins a word.
+
+Use single quotes if the text is meant as written, or else ask for a shell, as in `sh -c './content.sh "$BANNED"'`.
+
+A checker starts in the policy's folder, with your rights and no sandbox. When it's no longer needed, it's killed with SIGKILL, along with all that it started.
 
 When `enough` has ended, nothing that a checker started is still running, even if that checker killed its parent. That isn't promised if `enough` itself is also killed with SIGKILL, or for a process that it has no right to kill, along with what's running under that one.
 
@@ -52,7 +60,7 @@ For every condition, any number of checkers, and every order of verdicts:
 The program panics, with no decision and exit code 101, if a checker is started twice, or ends without having been started. It isn't proved never to panic, or always to finish.
 
 ## What's only tested
-- That a policy is read as it was written, and that a shell operator is refused however it's spaced.
+- That a policy is read as it was written, and that a command with a shell's operator or expansion is refused. The words of 2,000 drawn commands are compared with a real shell's, for those that load.
 - Carrying the upload from its source to the temporary file, noticing that its file has changed, and going on with a checker whose pipe was full.
 - That every needed checker is started, and gets the upload in good time, even among 1,000.
 - Taking each exit and its time from the system. That includes a program that's paused, and one that's busy with 600 checkers.

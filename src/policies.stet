@@ -6,6 +6,7 @@ import scan { Scanner }
 import shlex
 import time
 import ./conditions { Condition, is_well_formed, mentions }
+import ./shell_syntax
 
 // 0 is a pass, and shells use 126 and up for a command that couldn't run or was killed.
 pub type FailCode = Int where 1 <= it <= 125
@@ -96,35 +97,13 @@ fn parse_checker(edit input: Scanner) -> Checker {
 fn parse_command(edit input: Scanner) -> (Text, List<Text>) {
   start = input.offset()
   line = input.eat_until('\n').trim_suffix("\r")
+  if shell_syntax.find(line) is some(found) { fail input.error_at(start, found.message) }
+
   words = shlex.split(line, skip_comments: true)
     else fail input.error_at(start, "the command has an unfinished quote or escape")
 
-  // In "unpack | scan", the scan would never run, and unpacking alone could count as a pass.
-  if has_bare_operator(line) {
-    fail input.error_at(start, "no shell runs this command, so write sh -c '...' to use one")
-  }
-
   [program, ..] = words else fail input.error_at(start, "expected a command")
   (program, copy words[1..])
-}
-
-// Each of a shell's operators is made of these, and it needs no spaces round them.
-const operator_chars = ascii_set(";&|<>()`")
-
-fn has_bare_operator(line: Str) -> Bool {
-  for at, byte in line.bytes {
-    if operator_chars.has(byte) and is_bare_after(line[..at]) { return true }
-  }
-
-  false
-}
-
-// Whether the next character is outside any quote, escape or comment. This asks the splitter, so
-// that the two can't disagree about quoting.
-fn is_bare_after(start: Str) -> Bool {
-  words = shlex.split(start, skip_comments: true) else return false
-  is_in_comment = shlex.split("{start} more", skip_comments: true) == words
-  not is_in_comment
 }
 
 fn parse_fail_code(word: Str) -> FailCode? { FailCode.of(try word.parse_digits(10)) }

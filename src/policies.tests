@@ -70,7 +70,7 @@ test "an operator is refused with or without spaces round it" {
 
 test "a second command can't hide in the first one's arguments" {
   expect problem_running("./content.sh beacon; ./content.sh casino") == needs_shell
-  expect problem_running("./content.sh $(cat words)") == needs_shell
+  expect problem_running("./content.sh $(cat words)") == needs_expansion
   expect problem_running("./content.sh 'beacon';# casino") == needs_shell
 }
 
