@@ -27,6 +27,6 @@
 - If the system won't pass orphaned processes to the program, as on a Linux without /proc, no checker starts and there's no decision.
 - A running checker takes about four open files. One that starts when the hard limit on those has been reached is unknown.
 - If $TMPDIR is a link that's in /tmp and leads out of it, there's no decision.
-- SIGINT, SIGTERM and SIGHUP stop the checkers, and end the program by that signal with no decision. SIGKILL ends the checkers too, but leaves their TMPDIR and the processes of any that killed its parent, and they may see their input end just before they die.
+- SIGINT, SIGTERM and SIGHUP stop the checkers, and end the program by that signal with no decision. SIGKILL ends the checkers too, but leaves their TMPDIR, and they may see their input end just before they die. It also leaves running what a checker that killed its parent had started.
 - A policy is refused if it never mentions one of its checkers, repeats an item word for word within a list, asks for at least 0 or for more than a list has, has a shell operator in a command (any of ``; & | < > ( ) ` `` that isn't quoted, escaped or in a comment), or nests about 1,000 deep.
 - By rule 7, an unquoted `~` is also refused just after the `=` or a `:` of an assignment such as `PATH=~/bin`, if the command begins with an assignment, `!`, `command`, `export` or `readonly`. In any other command, as in `env A=~/b scan`, it's passed as written, and so are braces, as in `{a,b}`, which bash would expand.

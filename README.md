@@ -52,6 +52,7 @@ For every condition, any number of checkers, and every order of verdicts:
 - **Unknowns.** Accept and reject both stand whatever the unknown checkers would have said. Only exit code 0 is a pass, only the policy's code is a fail, and neither counts if it's seen after the checker's time limit. No upload is accepted without a pass, or rejected without a fail.
 - **Starting.** A checker is only started while it's still needed, and with its own command.
 - **Stopping.** No checker is dismissed while its answer could change the decision, and each is dismissed as soon as it can't. That second half holds while at most 12 outstanding checkers are each mentioned more than once. With more, one may run longer than it had to. After a verdict, a stop is sent to each checker that it dismissed, and to none that's still needed.
+- **Leftovers.** No checker starts until the system has agreed to pass its orphans to the program, which then looks for them, whether or not the review reaches a decision. That they're all found and killed is only tested.
 - **The bytes.** Each checker is sent the upload from its start, each byte once and in order, and the program closes its input only after the last. This assumes that the temporary file reads back what was written to it. The proof begins where a chunk is added to that file, and ends where bytes are queued for the checker's pipe.
 - **The report.** The rows under "settled by" are verdicts that were recorded, are enough by themselves, and have none to spare. The printed decision is the review's. Exit codes 0, 1 and 3 come only after that report is printed, and match it, except that `--help` exits with 0 when it's the only argument.
 - **The policy.** One that's read has a condition that names only its own checkers, mentions every one, and asks for between one and all of each list. No two checkers share a name.
