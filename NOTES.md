@@ -1,7 +1,7 @@
 # Notes
 
 ## Open questions about the spec
-- **May a daemon that no checker started be killed?** The program can begin with children of its own, such as the gpg in `enough POLICY < <(gpg -d app)`, and it leaves those alone. But if one of them leaves a daemon behind during the review, as gpg may its agent, Linux doesn't say whose orphan that is. Here it's killed at the end, so that rule 6 holds. A plain pipe, as in `gpg -d app | enough POLICY`, isn't affected.
+- **Should `waits 2m` be reported as `after 2m` or `after 120s`?** The ticket shows `no whole upload after 2m`, but also asks for the time as in `timed out after`, which writes 2m as `120s`. Here it's `120s`, so that the two agree and old reports don't change.
 
 ## Rules that must always hold
 1. An early decision is the one that I'd have got by waiting for every checker, whatever they'd have said.
@@ -11,13 +11,18 @@
 5. The verdicts that I'm told settled the decision are enough to settle it, and none of them is spare.
 6. When the program has ended, nothing that a checker started is still running, even if that checker killed its parent. README.md gives the limits.
 7. If a policy loads, none of its commands has a word that a POSIX shell would have expanded.
+8. A checker never starts before it has what it waits for, or once it can't matter. If it's still needed when it has that, it starts. Rule 3's limit applies here too: beyond it, a checker that can't matter may still be taken as needed, so it may start, and keep those that come after it waiting.
+9. A checker that's given a file finds exactly the whole upload in it, whatever the others do to theirs.
 
 ## Other rules
-- A checker's time limit runs from just before its start until the program sees it end, and includes any time that it waits for the upload. An answer that's seen late is late, so if the program is paused or starved of CPU past a checker's limit, that checker has timed out even if it answered in time.
-- Checkers are started in the policy's order, about a millisecond apart. One that can't matter when its turn comes isn't started, and is listed as not needed.
+- A checker's time limit runs from just before its start until the program sees it end, and includes any time that it then waits for input, but no waiting before its start. An answer that's seen late is late, so if the program is paused or starved of CPU past a checker's limit, that checker has timed out even if it answered in time.
+- Checkers that are ready are started in the policy's order, about a millisecond apart, and only once every answer that has been seen is taken into account. One that can't matter by then isn't started, and is listed as not needed.
+- A checker's turn comes as soon as each one in its `after` list has answered or is no longer needed. Those that they wait for don't count.
+- For `waits`, the upload has ended when the program has read its end, even if it's a file. An end that's seen late is late, as an answer is. One that was read before the checker's turn is always in time, and preparing the file doesn't count against either of its limits.
+- A checker's file is named `upload`, and is alone in a folder that isn't its TMPDIR. Files are prepared one at a time, in the policy's order, and only for a checker that's needed and whose wait is over. If the checker stops being needed, its file is given up, and a failure to store that one doesn't matter.
 - Human review can be an early decision too, once no outstanding verdict could lead to anything else.
 - Where several sets of verdicts would settle the decision, the report prefers checkers that come first in the policy. The other verdicts are under "also answered", and which those are depends on timing.
-- What has been read of the upload is kept in a nameless file in $TMPDIR, so there has to be room for it. It's read a little ahead of the fastest checker, and no further than the decision, so a program that's piping it in may get SIGPIPE.
+- What has been read of the upload is kept in a nameless file in $TMPDIR, so there has to be room for it. It's read a little ahead of the fastest checker, or as fast as it comes while one waits for a file, and no further than the decision, so a program that's piping it in may get SIGPIPE.
 - A piped upload doesn't need `--size`. Without it, whatever arrives before the pipe closes is reviewed as the whole, and may be accepted.
 - If the upload can't be read or stored, or is found not to match `--size`, the checkers are killed and there's no decision. A decision that's settled before then stands.
 - If the upload is a file, and its size or modification time changes before the checkers have all been stopped, there's no decision, not even an early one. Renaming, removing or replacing it is no change: the decision is about the file that was opened. Standard input that's partly read already, or open for writing too, is treated like a pipe.
@@ -29,4 +34,5 @@
 - If $TMPDIR is a link that's in /tmp and leads out of it, there's no decision.
 - SIGINT, SIGTERM and SIGHUP stop the checkers, and end the program by that signal with no decision. SIGKILL ends the checkers too, but leaves their TMPDIR, and they may see their input end just before they die. It also leaves running what a checker that killed its parent had started.
 - A policy is refused if it never mentions one of its checkers, repeats an item word for word within a list, asks for at least 0 or for more than a list has, has a shell operator in a command (any of ``; & | < > ( ) ` `` that isn't quoted, escaped or in a comment), or nests about 1,000 deep.
+- An `after` list may end with a comma, as a condition's may. `{upload}` is recognized once quotes and backslashes are removed, so no checker can be given that word as a whole argument.
 - By rule 7, an unquoted `~` is also refused just after the `=` or a `:` of an assignment such as `PATH=~/bin`, if the command begins with an assignment, `!`, `command`, `export` or `readonly`. In any other command, as in `env A=~/b scan`, it's passed as written, and so are braces, as in `{a,b}`, which bash would expand.

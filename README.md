@@ -46,6 +46,8 @@ A checker starts in the policy's folder, with your rights and no sandbox. When i
 
 When `enough` has ended, nothing that a checker started is still running, even if that checker killed its parent. That isn't promised if `enough` itself is also killed with SIGKILL, or for a process that it has no right to kill, along with what's running under that one.
 
+Children that `enough` began with, such as the gpg in `enough POLICY < <(gpg -d app)`, are left alone. But a daemon that one of them leaves behind during the review can't be told from a checker's, so it may be killed too. A plain pipe, as in `gpg -d app | enough POLICY`, isn't affected.
+
 ## What's proved
 For every condition, any number of checkers, and every order of verdicts:
 - **The decision.** It's one that no outstanding verdict could overturn. There is one as soon as that's so, and then no checker is waited for.
