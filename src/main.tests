@@ -378,3 +378,60 @@ test "whatever checkers are named, each has an empty TMPDIR that isn't in anothe
     expect process.wait_for_exit(2s) == 0
   })
 }
+
+// Each line is a checker's name and its clauses. It runs the program of that name, and has 10 s.
+fn with_waiting(lines: [Str], condition: Str, scene: fn()) {
+  var text = ""
+  for line in lines {
+    (name, clauses) = line.cut(' ')
+    text.add("checker {name} within 10s fails with 3 {clauses else ""} runs {name}\n")
+  }
+
+  text.add("accept if {condition}\n")
+  scenarios.run(main, autostart: false, files: [("policy", text), ("app", "head\nbody\n")], scene)
+}
+
+fn programs(calls: [List<Text>]) -> Text { calls.map(words => words[0]).join(" ") }
+
+test "a checker's turn comes with any verdict, and its time and its input begin then"
+    with scenarios {
+  with_waiting(["a", "b", "c after (a, b)"], "at least 2 of (a, b, c)", () => {
+    Exec.register("a", Script { code: each(1, 3), steps: [:read_to_end, :sleep(2s)] })
+    Exec.register("b", Script { steps: [:sleep(8s)] })
+    Exec.register("c", Script { steps: [:read_to_end, :sleep(9s)] })
+    process = start_command("policy app")
+    wait(7s)
+    expect programs(Exec.calls) == "a b"
+
+    wait(2s)
+    expect programs(Exec.calls) == "a b c"
+    expect process.wait_for_exit(9s) == 0
+    expect Exec.stdin_of(2) == "head\nbody\n"
+  })
+}
+
+test "a dismissed checker never starts, and the turn that follows it comes at once" with scenarios {
+  lines = ["cheap", "slow", "paid after (cheap, slow)", "audit after (paid)"]
+  with_waiting(lines, "any of (all of (cheap, paid), all of (slow, audit))", () => {
+    Exec.register("cheap", Script { code: 3, steps: [:sleep(1s)] })
+    Exec.register("slow", Script { steps: [:sleep(9s)] })
+    Exec.register("audit", Script {})
+    process = start_command("policy app")
+    wait(2s)
+    expect programs(Exec.calls) == "cheap slow audit"
+    expect process.wait_for_exit(9s) == 0
+    expect process.stdout().ends_with("not needed:\n  paid\n")
+  })
+}
+
+test "no checker starts while an answer that dismisses it has been seen" with scenarios {
+  with_waiting(["a", "b", "paid after (a)"], "all of (a, b, paid)", () => {
+    Exec.register("a", Script { steps: [:sleep(2s)] })
+    Exec.register("b", Script { code: 3, steps: [:sleep(3s)] })
+    process = start_command("policy app")
+    wait(1s)
+    main_host().pause(4s)
+    expect process.wait_for_exit(6s) == 1
+    expect programs(Exec.calls) == "a b"
+  })
+}

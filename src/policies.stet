@@ -1,11 +1,12 @@
 // Reads a policy file, which declares its checkers and then says when to accept an upload:
 //
 //     checker size  within 5s  fails with 3  runs ./size.sh 1000000
+//     checker a     within 5s  fails with 3  after (size)  runs ./scan.sh
 //     accept if all of (size, any of (a, b), at least 2 of (c, d, e))
 import scan { Scanner }
 import shlex
 import time
-import ./conditions { Condition, is_well_formed, mentions }
+import ./conditions { CheckerId, Condition, is_well_formed, mentions }
 import ./shell_syntax
 
 // 0 is a pass, and shells use 126 and up for a command that couldn't run or was killed.
@@ -15,6 +16,7 @@ pub data Checker {
   name: Text,
   timeout: Duration,
   fail_code: FailCode,
+  after: List<CheckerId> = [],  // Its turn comes when none of these is still needed.
   program: Text,
   arguments: List<Text>,
 }
@@ -43,7 +45,7 @@ pub fn parse(text: Str) -> Policy {
     }
 
     offset = next_offset(edit input)
-    checker = parse_checker(edit input)
+    checker = parse_checker(edit input, declared)
     if declared.any(earlier => earlier.checker.name == checker.name) {
       fail input.error_at(offset, "there's already a checker named {checker.name}")
     }
@@ -71,7 +73,7 @@ pub fn parse(text: Str) -> Policy {
   Policy { checkers: declared.map(each => each.checker), condition }
 }
 
-fn parse_checker(edit input: Scanner) -> Checker {
+fn parse_checker(edit input: Scanner, earlier: [Declared]) -> Checker {
   name = input.eat_word(word_chars)
   if name.is_empty() { fail input.error("expected the checker's name") }
 
@@ -88,9 +90,30 @@ fn parse_checker(edit input: Scanner) -> Checker {
   fail_code = parse_fail_code(input.eat_word(word_chars))
     else fail input.error_at(code_offset, "expected an exit code from 1 to 125")
 
+  after = parse_after(edit input, earlier)
   expect_words(edit input, "runs")
   (program, arguments) = parse_command(edit input)
-  Checker { name, timeout, fail_code, program, arguments }
+  Checker { name, timeout, fail_code, after, program, arguments }
+}
+
+// Reads `after (NAMES)`, if that comes next.
+fn parse_after(edit input: Scanner, earlier: [Declared]) -> List<CheckerId> {
+  var listed = List<CheckerId>()
+  if not input.eat_keyword("after", word_chars) { return listed }
+
+  input.expect_token("(")
+  loop {
+    start = next_offset(edit input)
+    name = input.eat_word(word_chars)
+    if name.is_empty() { fail input.error("expected the name of an earlier checker") }
+
+    id = earlier.find_where(each => each.checker.name == name)
+      else fail input.error_at(start, "there's no earlier checker named {name}")
+    if listed.has(id) { fail input.error_at(start, "this is already in the list") }
+    listed.push(id)
+
+    if eat_list_end(edit input) { return listed }
+  }
 }
 
 // Reads the rest of the line, which is quoted as for a shell but isn't run by one.
@@ -170,10 +193,16 @@ fn parse_parts(edit input: Scanner, edit declared: List<Declared>) -> List<Condi
     if parts.has(part) { fail input.error_at(start, "this is already in the list") }
     parts.push(part)
 
-    has_comma = input.eat_token(",")
-    if input.eat_token(")") { return parts }
-    if not has_comma { fail input.error("expected `,` or `)`") }
+    if eat_list_end(edit input) { return parts }
   }
+}
+
+// Reads what follows an item of a list, and returns whether that was the last.
+fn eat_list_end(edit input: Scanner) -> Bool {
+  has_comma = input.eat_token(",")
+  if input.eat_token(")") { return true }
+  if not has_comma { fail input.error("expected `,` or `)`") }
+  false
 }
 
 fn expect_words(edit input: Scanner, phrase: Str) {

@@ -2,7 +2,7 @@ const every_part = """
   # A comment.
   checker size within 1m30s fails with 3 runs ./size.sh 'two words' "#1"  # Another.
   checker a    within 1.5s  fails with 1 runs a
-  checker all  within 1s    fails with 1 runs b
+  checker all  within 1s    fails with 1 after (a, size) runs b
 
   accept if all of (
     size,
@@ -23,6 +23,7 @@ test "a policy with every part is read, with either kind of line ending" {
 
   expect policy.checkers[1]
     == Checker { name: "a", timeout: 1500ms, fail_code: 1, program: "a", arguments: [] }
+  expect policy.checkers[2].after == [1, 0]
   expect policy.condition == :at_least(3, [
     :checker(0),
     :at_least(1, [:checker(1), :checker(2)]),
@@ -50,6 +51,33 @@ test "a mistake in a checker is reported where it is" {
     == "1:38: the command has an unfinished quote or escape"
   expect problem("checker a within 1s fails with 1 runs x\n".repeat(2))
     == "2:9: there's already a checker named a"
+}
+
+// The clauses begin at 2:34.
+fn problem_with(clauses: Str, command: Str = "y", condition: Str = "all of (a, b, c)") -> Text {
+  problem("""
+    checker a within 1s fails with 1 runs x
+    checker b within 1s fails with 1 {clauses} runs {command}
+    checker c within 1s fails with 1 runs z
+    accept if {condition}
+    """)
+}
+
+test "an after list names one or more earlier checkers, once each" {
+  expect problem_with(each("after (a)", "after(a,)")) == "none"
+  expect problem_with("after ({each("", ",")})") == "2:41: expected the name of an earlier checker"
+  expect problem_with("after (a, a)") == "2:44: this is already in the list"
+  expect problem_with("after (a b)") == "2:43: expected `,` or `)`"
+  expect problem_with("after a").starts_with("2:40: ")
+  expect problem_with("after (a) after (a)") == "2:44: expected `runs`"
+
+  name = each("b", "c", "d", "A")
+  expect problem_with("after (a, {name})") == "2:44: there's no earlier checker named {name}"
+}
+
+test "being in an after list isn't being mentioned" {
+  expect problem_with("after (a)", condition: "all of (b, c)")
+    == "1:9: the condition never mentions a"
 }
 
 const needs_shell = "1:38: no shell runs this command, so write sh -c '...' to use one"

@@ -11,6 +11,7 @@ import ./feeds { Feed }
 import ./policies { Policy }
 import ./reports { Report }
 import ./reviews { Review }
+import ./schedules { Schedule }
 import ./uploads { Arrival, Spool }
 
 // Checkers run in `working`, and each gets its own absolute path in `temporary` as its TMPDIR.
@@ -28,6 +29,7 @@ type Runner {
   policy: Policy,
   review: Review,
   given: List<Answer?>,
+  schedule: Schedule,
   spool: Spool,
   processes: Children<CheckerId>,
   runs: List<Run>,
@@ -75,6 +77,7 @@ pub fn review(
     policy,
     review: Review.new(policy.condition, policy.checkers.size),
     given: List.filled(policy.checkers.size, none),
+    schedule: Schedule.new(policy.checkers.size),
     spool,
     processes: Children.new(4 * uploads.chunk_bytes),
     runs: List.filled(policy.checkers.size, Run { remark: Remark.new() }),
@@ -126,21 +129,20 @@ fn Runner.run(edit self, folders: Folders, arrivals: Arrivals) -> Report {
     after Runner.start(_, _, _) returned _ { Feed.top_up called }
   }
 
-  // Starts and verdicts add up, so each turn has at most one of each, and moves the upload along.
-  var next_to_start: Size = 0
+  @schedule.give_turns(@policy.checkers, @review.is_needed)
+
+  // Starts and verdicts add up, so each round has at most one of each, and moves the upload along.
   while tasks.yield_now() {
     invariant all_follow(@feeds, @spool)
 
-    if next_to_start < @runs.size {
-      if @review.is_needed[next_to_start] { @start(next_to_start, folders) }
-      next_to_start += 1
-    }
+    // An answer that's yet to be recorded may dismiss the checker, and so save starting it.
+    if @exits.is_empty() and @schedule.first_ready() is some(id) { @start(id, folders) }
 
     for edit feed in @feeds { feed.top_up(@spool, edit @processes) }
 
     // The upload is only read as fast as the fastest checker takes it.
     wants_more = @feeds.any(feed => feed.input is :caught_up)
-    if next_to_start < @runs.size or not @exits.is_empty() {
+    if @schedule.first_ready() is not none or not @exits.is_empty() {
       @poll()
     } else if wants_more {
       _ = tasks.race(() => @processes.wait(), () => queue.wait_for_item(arrivals))
@@ -196,6 +198,7 @@ fn Runner.start(edit self, id: CheckerId, folders: Folders) {
     group: :tree(0s),
   }
 
+  @schedule.mark_started(id)
   @runs[id].started_at = Clock.monotonic()
   started = exec.start(exec.any_program(checker.program, checker.arguments), options)
 
@@ -265,4 +268,6 @@ fn Runner.record(edit self, exit: Exit) {
       feed.input = :closed
     }
   }
+
+  @schedule.give_turns(@policy.checkers, @review.is_needed)
 }
