@@ -2,6 +2,7 @@
 // its own pace, and a slow one neither holds up the others nor fills memory.
 import file_changes
 import io
+import system { FileId }
 
 pub const chunk_bytes = 64 << 10
 
@@ -126,6 +127,15 @@ pub fn Spool.add(edit self, arrival: Arrival) {
     }
     :failure(e) => fail UploadError.unreadable(e)
   }
+}
+
+// An upload that has ended, which other tasks can read for as long as its Spool is kept.
+pub type Whole { pub readonly file: FileId, pub readonly size: Size }
+
+pub fn Spool.whole(self) -> Whole {
+  proved require @is_complete
+
+  Whole { file: @file.handle.id(), size: @size }
 }
 
 pub fn Spool.piece_at(self, offset: Size) -> Piece {

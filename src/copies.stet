@@ -1,0 +1,69 @@
+// The files that checkers are given. Each is a copy of the upload in a folder of its own, so what a
+// checker does to it, or beside it, reaches nobody else.
+import cores
+import io
+import queue
+import system { OpenFile }
+import tasks
+import ./conditions { CheckerId }
+import ./uploads { Whole }
+
+// Asks for a checker's file.
+pub data Order { id: CheckerId, upload: Whole }
+
+pub data Delivery { id: CheckerId, outcome: Outcome }
+pub type Outcome = stored(path: Text) | failure(io.Error)
+
+pub type Orders = concurrent fn(take queue.Request<Order?>) -> queue.Response<Order?>
+pub type Deliveries = concurrent fn(take queue.Request<Delivery>) -> queue.Response<Delivery>
+
+// Says which file is wanted now, if any. An earlier order is given up, unless it's finished.
+pub fn replace_order(orders: Orders, order: Order?) {
+  _ = queue.drain(orders)
+  if not queue.try_put(orders, order) { panic("an empty queue has room") }
+}
+
+// Fills orders, inside the folder `top`, until it's canceled.
+pub fn serve(top: Path, orders: Orders, deliveries: Deliveries) {
+  while queue.pop(orders) is :ok(wanted) {
+    order = wanted else continue
+
+    // Another thread waits for the disk, so however slow that is, the review goes on.
+    outcome = tasks.cancel_when(
+      () => cores.without_blocking(() => store(order.upload, "{top}/file-{order.id}")),
+      () => { _ = queue.wait_for_item(orders) },
+    ) catch cores.Interrupted(_) {
+      continue
+    }
+
+    _ = queue.put(deliveries, Delivery { id: order.id, outcome })
+  }
+}
+
+fn store(upload: Whole, folder: Path) -> Outcome {
+  {
+    io.make_folders(folder, durable: false)
+    file = io.create_new("{folder}/upload", replacing: none)
+    fill(file, upload)
+    file.close()
+    :stored(io.real_path("{folder}/upload"))
+  } catch e {
+    :failure(e)
+  }
+}
+
+// Large enough that handing each call to another thread costs little.
+const piece_bytes = 1 << 20
+
+fn fill(file: io.File, upload: Whole) {
+  var at: Size = 0
+  while at < upload.size {
+    found = OpenFile.read_exact(upload.file, at, min(upload.size - at, piece_bytes)) catch reason {
+      fail file.error(reason)
+    }
+
+    piece = found else fail file.error(:changed)
+    file.write_at(at, piece)
+    at += piece.size
+  }
+}
