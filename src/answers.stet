@@ -39,6 +39,12 @@ pub fn answer_of(
   }
 }
 
+// The answer of a checker that never started, because its wait for a file ran out.
+pub fn overdue(checker: Checker) -> Answer {
+  limit = checker.file_wait else panic("only a checker that waits for a file is overdue")
+  unknown("no whole upload after {limit}")
+}
+
 fn timed_out(checker: Checker) -> Answer { unknown("timed out after {checker.timeout}") }
 
 fn unknown(reason: Str) -> Answer { Answer { verdict: :unknown, detail: reason } }

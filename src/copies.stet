@@ -17,6 +17,12 @@ pub type Outcome = stored(path: Text) | failure(io.Error)
 pub type Orders = concurrent fn(take queue.Request<Order?>) -> queue.Response<Order?>
 pub type Deliveries = concurrent fn(take queue.Request<Delivery>) -> queue.Response<Delivery>
 
+pub fn with_queues<T: Owned, E>(f: fn(Orders, Deliveries) -> T fails E) -> T {
+  queue.Queue<Order?>.new(1).with_handle(
+    orders => queue.Queue<Delivery>.new(1).with_handle(deliveries => f(orders, deliveries))
+  )
+}
+
 // Says which file is wanted now, if any. An earlier order is given up, unless it's finished.
 pub fn replace_order(orders: Orders, order: Order?) {
   _ = queue.drain(orders)

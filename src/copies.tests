@@ -13,24 +13,18 @@ fn spool_of(bytes: [u8]) -> Spool {
 
 // Places the orders one straight after another, and returns the first delivery.
 fn delivery_after(ids: [CheckerId?], spool: Spool) -> Delivery? {
-  queue.Queue<Order?>.new(1).with_handle(orders => {
-    queue.Queue<Delivery>.new(1).with_handle(
-      deliveries => tasks.cancel_when(
-        () => {
-          for wanted in ids {
-            replace_order(orders, wanted.map(id => Order { id, upload: spool.whole() }))
-          }
+  with_queues(
+    (orders, deliveries) => tasks.cancel_when(
+      () => {
+        for wanted in ids {
+          replace_order(orders, wanted.map(id => Order { id, upload: spool.whole() }))
+        }
 
-          if tasks.limit_waits(1m, () => queue.pop(deliveries)) is :ok(first) {
-            first
-          } else {
-            none
-          }
-        },
-        () => serve(".", orders, deliveries),
-      )
+        if tasks.limit_waits(1m, () => queue.pop(deliveries)) is :ok(first) { first } else { none }
+      },
+      () => serve(".", orders, deliveries),
     )
-  })
+  )
 }
 
 test "a file has the whole upload, whether that's empty or takes several pieces" {

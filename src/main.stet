@@ -59,7 +59,7 @@ fn review(policy: Policy, options: Options) -> Report {
 
   working: Path = "{options.policy.setting().parent_folder()}"
   scratch.with_folders(policy.checkers.size, (top, temporary) => {
-    folders = runner.Folders { working, temporary }
+    folders = runner.Folders { working, temporary, files: top }
     uploads.with_source(options.upload?.path(), (take source) => {
       leftovers.with_cleanup(() => {
         runner.review(policy, edit source, Spool.new(top, options.size), folders)

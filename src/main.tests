@@ -384,7 +384,8 @@ fn with_waiting(lines: [Str], condition: Str, scene: fn()) {
   var text = ""
   for line in lines {
     (name, clauses) = line.cut(' ')
-    text.add("checker {name} within 10s fails with 3 {clauses else ""} runs {name}\n")
+    arguments = if line.contains("waits") { `{upload} x{upload} '{upload}'` } else { "" }
+    text.add("checker {name} within 10s fails with 3 {clauses else ""} runs {name} {arguments}\n")
   }
 
   text.add("accept if {condition}\n")
@@ -433,5 +434,55 @@ test "no checker starts while an answer that dismisses it has been seen" with sc
     main_host().pause(4s)
     expect process.wait_for_exit(6s) == 1
     expect programs(Exec.calls) == "a b"
+  })
+}
+
+test "a checker that waits for a file starts when the upload ends, with all of it and all its time"
+    with scenarios {
+  upload = numbered_lines(each(0, 400))
+  with_waiting(["a waits 1m for a file"], "a", () => {
+    Exec.register("a", Script { steps: [:read_to_end, :sleep(9s)] })
+    process = start_command("policy --size {upload.size}")
+    process.type_text(upload)
+    wait(59s)
+    expect Exec.calls.is_empty()
+
+    process.close_input()
+    wait(2s)
+    path = Exec.calls[0][1]
+    expect Exec.calls == [["a", path, `x{upload}`, path]] and path.starts_with("/")
+    expect main_host().run_function(() => io.read_text(system.any_path(path))) == upload
+    expect process.wait_for_exit(9s) == 0 and Exec.stdin_of(0) == upload
+    expect not main_host().run_function(() => io.exists(system.any_path(path)))
+  })
+}
+
+test "a wait for a file runs from the checker's turn, and ends in unknown" with scenarios {
+  with_waiting(["a", "b after (a) waits 2m for a file"], "all of (a, b)", () => {
+    Exec.register("a", Script { steps: [:sleep(5s)] })
+    process = start_command("policy")
+    process.type_text("head\n")
+    wait(124s)
+    expect process.exit_code() is none
+    expect process.wait_for_exit(2s) == 3 and programs(Exec.calls) == "a"
+    expect process.stdout()
+      == "human review\nsettled by:\n  a  pass\n  b  unknown  no whole upload after 120s\n"
+  })
+}
+
+test "an early decision waits neither for a waiting checker nor for the upload" with scenarios {
+  with_waiting(["a", "b waits 1h for a file"], "all of (a, b)", () => {
+    Exec.register("a", Script { code: 3, steps: [:read_until("head")] })
+    process = start_command("policy")
+    process.type_text("head\n")
+    expect process.wait_for_exit(1s) == 1 and programs(Exec.calls) == "a"
+    expect process.stdout() == "reject\nsettled by:\n  a  fail\nnot needed:\n  b\n"
+  })
+}
+
+test "no file is given of an upload that isn't the size that was announced" with scenarios {
+  with_waiting(["a waits 5s for a file"], "a", () => {
+    result = run_command("policy --size {each(3, 5)}", input: "1234")
+    expect result.exit_code == 2 and result.stdout == "" and Exec.calls.is_empty()
   })
 }

@@ -1,7 +1,7 @@
 // Reads a policy file, which declares its checkers and then says when to accept an upload:
 //
 //     checker size  within 5s  fails with 3  runs ./size.sh 1000000
-//     checker a     within 5s  fails with 3  after (size)  runs ./scan.sh
+//     checker a     within 5s  fails with 3  after (size)  waits 2m for a file  runs a {upload}
 //     accept if all of (size, any of (a, b), at least 2 of (c, d, e))
 import scan { Scanner }
 import shlex
@@ -17,8 +17,17 @@ pub data Checker {
   timeout: Duration,
   fail_code: FailCode,
   after: List<CheckerId> = [],  // Its turn comes when none of these is still needed.
+  file_wait: Duration? = none,  // If it wants a file, how long it then waits for the upload to end.
   program: Text,
   arguments: List<Text>,
+}
+
+// The argument that stands for the path of a checker's file.
+const placeholder = `{upload}`
+
+pub fn Checker.arguments_with(self, file: Text?) -> List<Text> {
+  path = file else return @arguments
+  @arguments.map(argument => if argument == placeholder { path } else { argument })
 }
 
 pub type Policy { pub readonly checkers: List<Checker>, pub readonly condition: Condition }
@@ -78,12 +87,7 @@ fn parse_checker(edit input: Scanner, earlier: [Declared]) -> Checker {
   if name.is_empty() { fail input.error("expected the checker's name") }
 
   expect_words(edit input, "within")
-  timeout_offset = next_offset(edit input)
-  timeout = time.parse_duration(input.eat_word(word_chars))
-    else fail input.error_at(timeout_offset, "expected a time limit, such as 30s")
-  if timeout <= 0s {
-    fail input.error_at(timeout_offset, "the time limit has to be above zero")
-  }
+  timeout = parse_time_limit(edit input)
 
   expect_words(edit input, "fails with")
   code_offset = next_offset(edit input)
@@ -91,9 +95,34 @@ fn parse_checker(edit input: Scanner, earlier: [Declared]) -> Checker {
     else fail input.error_at(code_offset, "expected an exit code from 1 to 125")
 
   after = parse_after(edit input, earlier)
+  file_wait = parse_file_wait(edit input)
+
   expect_words(edit input, "runs")
+  command_offset = input.offset()
   (program, arguments) = parse_command(edit input)
-  Checker { name, timeout, fail_code, after, program, arguments }
+
+  // Either way, the checker could pass without looking at the app.
+  is_given_file = arguments.any(argument => argument == placeholder)
+  if file_wait is not none and not is_given_file {
+    fail input.error_at(command_offset, "{name} waits for a file, but no argument is {placeholder}")
+  }
+
+  if file_wait is none and is_given_file {
+    fail input.error_at(command_offset, "{name} has {placeholder}, but doesn't wait for a file")
+  }
+
+  Checker { name, timeout, fail_code, after, file_wait, program, arguments }
+}
+
+fn parse_time_limit(edit input: Scanner) -> Duration {
+  start = next_offset(edit input)
+  limit = time.parse_duration(input.eat_word(word_chars))
+    else fail input.error_at(start, "expected a time limit, such as 30s")
+  if limit <= 0s {
+    fail input.error_at(start, "the time limit has to be above zero")
+  }
+
+  limit
 }
 
 // Reads `after (NAMES)`, if that comes next.
@@ -114,6 +143,15 @@ fn parse_after(edit input: Scanner, earlier: [Declared]) -> List<CheckerId> {
 
     if eat_list_end(edit input) { return listed }
   }
+}
+
+// Reads `waits TIME for a file`, if that comes next.
+fn parse_file_wait(edit input: Scanner) -> Duration? {
+  if not input.eat_keyword("waits", word_chars) { return none }
+
+  limit = parse_time_limit(edit input)
+  expect_words(edit input, "for a file")
+  limit
 }
 
 // Reads the rest of the line, which is quoted as for a shell but isn't run by one.

@@ -2,7 +2,7 @@ const every_part = """
   # A comment.
   checker size within 1m30s fails with 3 runs ./size.sh 'two words' "#1"  # Another.
   checker a    within 1.5s  fails with 1 runs a
-  checker all  within 1s    fails with 1 after (a, size) runs b
+  checker all  within 1s    fails with 1 after (a, size) waits 2m for a file runs b \{upload}
 
   accept if all of (
     size,
@@ -23,7 +23,7 @@ test "a policy with every part is read, with either kind of line ending" {
 
   expect policy.checkers[1]
     == Checker { name: "a", timeout: 1500ms, fail_code: 1, program: "a", arguments: [] }
-  expect policy.checkers[2].after == [1, 0]
+  expect policy.checkers[2].after == [1, 0] and policy.checkers[2].file_wait == 2m
   expect policy.condition == :at_least(3, [
     :checker(0),
     :at_least(1, [:checker(1), :checker(2)]),
@@ -78,6 +78,29 @@ test "an after list names one or more earlier checkers, once each" {
 test "being in an after list isn't being mentioned" {
   expect problem_with("after (a)", condition: "all of (b, c)")
     == "1:9: the condition never mentions a"
+}
+
+test "a wait for a file has a time above zero, and comes after any after list" {
+  expect problem_with("waits {each("0s", "-1s")} for a file", `y {upload}`)
+    == "2:40: the time limit has to be above zero"
+  expect problem_with("waits {each("soon", "5", "")} for a file", `y {upload}`)
+    .ends_with(": expected a time limit, such as 30s")
+  expect problem_with("waits 1s", `y {upload}`) == "2:43: expected `for a file`"
+  expect problem_with("waits 1s for a file after (a)", `y {upload}`) == "2:54: expected `runs`"
+}
+
+test "a checker that has an upload argument has to wait for a file" {
+  command = each(`y {upload}`, `y '{upload}' z`, `y "{upload}"`, `y \{up'load'}`)
+  expect problem_with("waits 1s for a file", command) == "none"
+  expect problem_with("after (a)", command) == `2:48: b has {upload}, but doesn't wait for a file`
+}
+
+test "a checker that waits for a file has to have an upload argument" {
+  command =
+    each("y", `{upload}`, `y -f={upload}`, `sh -c 'y {upload}'`, `y # {upload}`, `y {UPLOAD}`)
+  expect problem_with("", command) == "none"
+  expect problem_with("waits 1s for a file", command)
+    == `2:58: b waits for a file, but no argument is {upload}`
 }
 
 const needs_shell = "1:38: no shell runs this command, so write sh -c '...' to use one"

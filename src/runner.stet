@@ -7,23 +7,29 @@ import queue
 import tasks
 import ./answers { Answer, Remark }
 import ./conditions { CheckerId }
+import ./copies { Deliveries, Order, Orders }
 import ./feeds { Feed }
 import ./policies { Policy }
 import ./reports { Report }
 import ./reviews { Review }
 import ./schedules { Schedule }
-import ./uploads { Arrival, Spool }
+import ./uploads { Arrival, Spool, UploadError }
 
 // Checkers run in `working`, and each gets its own absolute path in `temporary` as its TMPDIR.
-pub data Folders { working: Path, temporary: List<Text> }
+// Their copies of the upload go below `files`.
+pub data Folders { working: Path, temporary: List<Text>, files: Path }
 
 // A review that was canceled before it reached a decision.
 pub data Interrupted {}
 
 type Run { started_at: MonotonicTime? = none, remark: Remark }
 
-// A checker's end, and when the program saw it.
-type Exit { id: CheckerId, status: exec.ExitStatus, seen_at: MonotonicTime }
+// How a checker came to its answer.
+type Ending { id: CheckerId, cause: Cause }
+
+type Cause =
+  | exit(status: exec.ExitStatus, seen_at: MonotonicTime)
+  | overdue  // Its wait for the upload ran out, so it never started.
 
 type Runner {
   policy: Policy,
@@ -34,7 +40,8 @@ type Runner {
   processes: Children<CheckerId>,
   runs: List<Run>,
   feeds: List<Feed>,
-  exits: Deque<Exit> = Deque(),  // These have been seen, and are yet to be recorded.
+  endings: Deque<Ending> = Deque(),  // These have been seen, and are yet to be recorded.
+  ordered_for: CheckerId? = none,    // The checker whose file is being prepared.
 }
   claim reports.is_review_of(@review, @policy, @given)
   claim @runs.size == @given.size and @feeds.size == @given.size
@@ -62,7 +69,7 @@ pub fn review(
 ) -> Report {
   claim if succeeds { result.policy == policy }
   claim if succeeds {
-    any Runner.run(_, _, _) returned made { made == result }
+    any Runner.run(_, _, _, _, _) returned made { made == result }
   }
 
   claim Children<CheckerId>.stop_all called
@@ -70,7 +77,7 @@ pub fn review(
   claim never uses Children.stop except [Runner.record, Children.stop_all]
   claim never uses Children.send except [Feed.offer]
   claim never uses Children.close except [Feed.top_up]
-  claim never uses io.File.write_at except [Spool.add]
+  claim never uses io.File.write_at except [Spool.add, copies.serve]
   claim never uses exec.start except [Runner.start]
 
   var runner = Runner {
@@ -84,12 +91,18 @@ pub fn review(
     feeds: List.filled_by(policy.checkers.size, id => Feed.new(id)),
   }
 
-  // The source has a task of its own, so that a stalled upload delays no verdict and no timeout.
+  // The source and the files have a task of their own, so that a stalled upload or a long copy
+  // delays no verdict and no timeout.
   report = queue.Queue<Arrival>.new(4).with_handle(
-    arrivals => tasks.cancel_when_with(
-      edit source,
-      () => runner.run(folders, arrivals),
-      (edit from) => forward(edit from, arrivals),
+    arrivals => copies.with_queues(
+      (orders, deliveries) => tasks.cancel_when_with(
+        edit source,
+        () => runner.run(folders, arrivals, orders, deliveries),
+        (edit from) => {
+          forward(edit from, arrivals)
+          copies.serve(folders.files, orders, deliveries)
+        },
+      )
     )
   ) catch e {
     runner.processes.stop_all()
@@ -100,18 +113,22 @@ pub fn review(
   report
 }
 
-// Passes on what the source gives, and then waits to be canceled.
+// Passes on all that the source gives.
 fn forward(edit source: io.Reader, arrivals: Arrivals) {
   loop {
     arrival = uploads.read_next(edit source)
     has_more = arrival is :bytes(_)
     if not (queue.put(arrivals, arrival) and has_more) { break }
   }
-
-  _ = tasks.sleep(forever)
 }
 
-fn Runner.run(edit self, folders: Folders, arrivals: Arrivals) -> Report {
+fn Runner.run(
+  edit self,
+  folders: Folders,
+  arrivals: Arrivals,
+  orders: Orders,
+  deliveries: Deliveries,
+) -> Report {
   proved require @feeds.all(feed => feed.sent == 0)
 
   // However the review ends, every checker has been sent the same bytes, as far as it got.
@@ -129,38 +146,79 @@ fn Runner.run(edit self, folders: Folders, arrivals: Arrivals) -> Report {
     after Runner.start(_, _, _) returned _ { Feed.top_up called }
   }
 
-  @schedule.give_turns(@policy.checkers, @review.is_needed)
+  @schedule.give_turns(@policy.checkers, @review.is_needed, @spool.is_complete, Clock.monotonic())
 
   // Starts and verdicts add up, so each round has at most one of each, and moves the upload along.
   while tasks.yield_now() {
     invariant all_follow(@feeds, @spool)
 
-    // An answer that's yet to be recorded may dismiss the checker, and so save starting it.
-    if @exits.is_empty() and @schedule.first_ready() is some(id) { @start(id, folders) }
+    // An answer that's yet to be recorded may dismiss a checker, and so save starting it.
+    if @endings.is_empty() {
+      @tend_files(orders, deliveries)
+      if @schedule.first_ready() is some(id) { @start(id, folders) }
+    }
 
     for edit feed in @feeds { feed.top_up(@spool, edit @processes) }
 
-    // The upload is only read as fast as the fastest checker takes it.
-    wants_more = @feeds.any(feed => feed.input is :caught_up)
-    if @schedule.first_ready() is not none or not @exits.is_empty() {
+    // Unless a checker waits for its end, the upload is only read as fast as the fastest takes it.
+    deadline = @schedule.next_deadline()
+    wants_more = deadline is not none or @feeds.any(feed => feed.input is :caught_up)
+    if @schedule.first_ready() is not none or not @endings.is_empty() {
       @poll()
     } else if wants_more {
-      _ = tasks.race(() => @processes.wait(), () => queue.wait_for_item(arrivals))
+      time_left = deadline.map(end => end - Clock.monotonic()) else forever
+      _ = tasks.limit_waits(
+        time_left,
+        () => tasks.race(() => @processes.wait(), () => queue.wait_for_item(arrivals)),
+      )
+    } else if @ordered_for is not none {
+      _ = tasks.race(() => @processes.wait(), () => queue.wait_for_item(deliveries))
     } else {
       @processes.wait()
     }
 
-    if wants_more and queue.try_pop(arrivals) is :ok(arrival) { @spool.add(arrival) }
+    if deadline is not none {
+      @read_for_waiters(arrivals)
+    } else if wants_more and queue.try_pop(arrivals) is :ok(arrival) {
+      @spool.add(arrival)
+    }
+
     @handle_events()
 
     // A checker that ends during a cancel may have been hit by the same signal.
     if tasks.is_canceled() { break }
 
-    if @exits.pop_front() is some(exit) and @review.is_needed[exit.id] { @record(exit) }
+    if @endings.pop_front() is some(ending) and @review.is_needed[ending.id] { @record(ending) }
     if not @review.is_needed.has(true) { return Report.of(@policy, @review, @given) }
   }
 
   fail Interrupted {}
+}
+
+// Takes all that has arrived, and ends the waits that are over. An end that's seen late is late.
+fn Runner.read_for_waiters(edit self, arrivals: Arrivals) {
+  for arrival in queue.drain(arrivals) { @spool.add(arrival) }
+  for id in @schedule.end_waits(@spool.is_complete, Clock.monotonic()) {
+    @endings.push_back(Ending { id, cause: :overdue })
+  }
+}
+
+// Takes a file that's finished, and keeps one on order for as long as any checker awaits one.
+fn Runner.tend_files(edit self, orders: Orders, deliveries: Deliveries) {
+  if @ordered_for is some(id) and @schedule.stages[id] is :awaits_file {
+    :ok(delivery) = queue.try_pop(deliveries) else return
+    if delivery.id != id { return }  // That one was dismissed just too late.
+    match delivery.outcome {
+      :stored(path) => @schedule.give_file(id, path)
+      :failure(e) => fail UploadError.not_stored(e)
+    }
+  }
+
+  next = @schedule.first_awaiting_file()
+  if next != @ordered_for {
+    @ordered_for = next
+    copies.replace_order(orders, next.map(id => Order { id, upload: @spool.whole() }))
+  }
 }
 
 fn Runner.start(edit self, id: CheckerId, folders: Folders) {
@@ -198,9 +256,9 @@ fn Runner.start(edit self, id: CheckerId, folders: Folders) {
     group: :tree(0s),
   }
 
-  @schedule.mark_started(id)
+  arguments = checker.arguments_with(@schedule.mark_started(id))
   @runs[id].started_at = Clock.monotonic()
-  started = exec.start(exec.any_program(checker.program, checker.arguments), options)
+  started = exec.start(exec.any_program(checker.program, arguments), options)
 
   // With no grace period, a stopped checker can't run on and take part of an upload for all of it.
   // Its exit is its answer, so whatever else has its output open isn't waited for.
@@ -227,21 +285,23 @@ fn Runner.handle_events(edit self) {
       :output(id, bytes) => @runs[id].remark.add(bytes)
       :error(_, _) => panic("a checker's errors aren't piped")
       :exited(id, result) =>
-        @exits.push_back(Exit { id, status: result.status, seen_at: Clock.monotonic() })
+        @endings.push_back(Ending { id, cause: :exit(result.status, Clock.monotonic()) })
     }
   }
 }
 
-fn Runner.record(edit self, exit: Exit) {
-  proved require exit.id < @runs.size
+fn Runner.record(edit self, ending: Ending) {
+  proved require ending.id < @runs.size
 
   // The answer is worked out from this checker's own exit, time limit and running time.
-  spec ended = (old @runs)[exit.id]
-  claim ended.started_at is some(start)
-    and @given == (old @given).with_item_at(
-      exit.id,
-      answers.answer_of(@policy.checkers[exit.id], exit.status, exit.seen_at - start, ended.remark),
-    )
+  spec ended = (old @runs)[ending.id]
+  claim if ending.cause is :exit(status, seen_at) {
+    ended.started_at is some(start)
+      and @given == (old @given).with_item_at(
+        ending.id,
+        answers.answer_of(@policy.checkers[ending.id], status, seen_at - start, ended.remark),
+      )
+  }
 
   // Just the checkers that have been dismissed are stopped, and at once.
   claim every Children<CheckerId>.stop(_, stopped) returned _ {
@@ -254,10 +314,15 @@ fn Runner.record(edit self, exit: Exit) {
     }
   }
 
-  id = exit.id
-  started_at = @runs[id].started_at else panic("a checker that has ended was started")
-  elapsed = exit.seen_at - started_at
-  answer = answers.answer_of(@policy.checkers[id], exit.status, elapsed, @runs[id].remark)
+  id = ending.id
+  answer = match ending.cause {
+    :exit(status, seen_at) => {
+      started_at = @runs[id].started_at else panic("a checker that has exited was started")
+      answers.answer_of(@policy.checkers[id], status, seen_at - started_at, @runs[id].remark)
+    }
+    :overdue => answers.overdue(@policy.checkers[id])
+  }
+
   was_needed = copy @review.is_needed
   @review.record(id, answer.verdict)
   @given[id] = answer
@@ -269,5 +334,5 @@ fn Runner.record(edit self, exit: Exit) {
     }
   }
 
-  @schedule.give_turns(@policy.checkers, @review.is_needed)
+  @schedule.give_turns(@policy.checkers, @review.is_needed, @spool.is_complete, Clock.monotonic())
 }
