@@ -1,5 +1,6 @@
 // These tests run the real main on a simulated machine, with scripted checkers and simulated time.
 import exec { Orphan, Script }
+import random
 import server/scenarios { CommandResult, main_host, run_command, start_command, wait }
 import ./decisions { Verdict }
 import ./model
@@ -484,5 +485,110 @@ test "no file is given of an upload that isn't the size that was announced" with
   with_waiting(["a waits 5s for a file"], "a", () => {
     result = run_command("policy --size {each(3, 5)}", input: "1234")
     expect result.exit_code == 2 and result.stdout == "" and Exec.calls.is_empty()
+  })
+}
+
+test "a file that can't be stored gives no decision" with scenarios {
+  with_waiting(["a waits 5s for a file"], "a", () => {
+    main_host().edit_disk(disk => { disk.free_bytes = 15 })
+    result = run_command("policy app")
+    expect result.exit_code == 2 and result.stdout == "" and Exec.calls.is_empty()
+    expect result.stderr.contains("can't keep a temporary copy of the upload")
+      and result.stderr.contains("file-0/upload")
+  })
+}
+
+test "whatever fails, a checker that's given a file finds the whole upload in it" with scenarios {
+  with_waiting(["a waits 1m for a file", "b waits 1m for a file"], "all of (a, b)", () => {
+    for name in ["a", "b"] { Exec.register(name, Script { steps: [:sleep(9s)] }) }
+    simulate(() => {
+      process = start_command("policy app")
+      wait(2s)
+
+      // A review that has ended by now was stopped by a fault, and its files may be gone.
+      if process.exit_code() is none {
+        for words in copy Exec.calls { expect scenarios.read_file(words[1]) == "head\nbody\n" }
+      } else {
+        expect process.exit_code() != 0
+      }
+
+      expect process.wait_for_exit(2m) != 0 or programs(Exec.calls) == "a b"
+    })
+  })
+}
+
+const five_names: List<Text> = ["a", "b", "c", "d", "e"]
+
+fn declaration(name: Str, plan: model.Plan) -> Text {
+  listed = plan.after.map(id => five_names[id]).join(", ")
+  after = if listed.is_empty() { "" } else { "after ({listed})" }
+  waits = plan.file_wait.map(limit => "waits {limit} for a file") else ""
+  argument = if waits.is_empty() { "" } else { `{upload}` }
+  "checker {name} within 24h fails with 3 {after} {waits} runs {name} {argument}\n"
+}
+
+table code_for(verdict: Verdict) -> Int {
+  :pass    => 0
+  :fail    => 3
+  :unknown => 1
+}
+
+test "whatever checkers wait for, each starts just when the model does, or never" (
+  seed: u32,
+  verdicts: [Verdict; 5],
+) with scenarios {
+  set_time_limit(120s)
+
+  // No two sets of these have the same sum, so events are at least 10 s apart.
+  var rng = random.new(seed), times = List.filled_by(11, power => 10s * (1 << power))
+  rng.shuffle(edit times)
+  plans = List.filled_by(5, id => model.Plan {
+    after: List.filled_by(id, earlier => Size(earlier)).filter(_ => rng.below(3) == 0),
+    file_wait: if rng.below(2) == 0 { times[5 + id] } else { none },
+    runs_for: times[id],
+    verdict: verdicts[id],
+  })
+
+  upload_ends_at = times[10]
+  conditions = [
+    tangled,
+    "at least 3 of (a, b, c, d, e)",
+    "any of (all of (a, c), all of (b, d), e)",
+  ]
+  text = List.filled_by(5, id => declaration(five_names[id], plans[id])).join("")
+    + "accept if {conditions[rng.below(3)]}"
+  expected = model.timeline(policies.parse(text).condition, plans, upload_ends_at)
+
+  // It looks shortly before and after each start, and the end of the upload.
+  events = expected.starts.filter_map(start => start) + [upload_ends_at]
+  looks = (
+    events.flat_map(at => [at - 5s, at + 5s]) + [upload_ends_at, expected.decided_at - 5s]
+  ).filter(at => 0s < at < expected.decided_at)
+
+  scenarios.run(main, autostart: false, files: [("policy", text)], () => {
+    for id, plan in plans {
+      script = Script { code: code_for(plan.verdict), steps: [:sleep(plan.runs_for)] }
+      Exec.register(five_names[id], script)
+    }
+
+    process = start_command("policy")
+    var now = 0s
+    for at in Set.of(looks).keys().sorted() {
+      wait(at - now)
+      now = at
+      if now == upload_ends_at {
+        process.close_input()
+        continue
+      }
+
+      for id, name in five_names {
+        expect Exec.calls.any(words => words[0] == name)
+          == (expected.starts[id] is some(start) and start < now)
+      }
+    }
+
+    expect process.exit_code() is none
+    expect process.wait_for_exit(10s) == exit_code(expected.decision)
+    expect Exec.calls.size == expected.starts.count(start => start is not none)
   })
 }

@@ -72,3 +72,45 @@ fn random_group(edit rng: random.Rng, depth: Int) -> Condition {
 
   :at_least(1 + rng.below(parts.size), parts)
 }
+
+// What a checker waits for, and what it does if it's started.
+pub data Plan { after: List<Size>, file_wait: Duration?, runs_for: Duration, verdict: Verdict }
+
+// Times are from the beginning of the review.
+pub data Timeline { starts: List<Duration?>, decided_at: Duration, decision: Decision }
+
+// Plays a review through, one event at a time. No two events may come at the same time.
+pub fn timeline(condition: Condition, plans: [Plan], upload_ends_at: Duration) -> Timeline {
+  var answers = List<Verdict?>.filled(plans.size, none), now = 0s
+  var turns = List<Duration?>.filled(plans.size, none), starts = copy turns
+  loop {
+    if early_decision(condition, answers) is some(decision) {
+      return Timeline { starts, decided_at: now, decision }
+    }
+
+    is_needed =
+      List.filled_by(plans.size, id => answers[id] is none and matters(condition, answers, id))
+    var coming = List<(Duration, Size, Verdict)>()
+    for id, plan in plans {
+      if not is_needed[id] or plan.after.any(listed => is_needed[listed]) { continue }
+
+      turn = turns[id] else now
+      turns[id] = turn
+      if plan.file_wait is some(limit) and now < upload_ends_at {
+        coming.push((turn + limit, id, :unknown))
+      } else {
+        start = starts[id] else now
+        starts[id] = start
+        coming.push((start + plan.runs_for, id, plan.verdict))
+      }
+    }
+
+    (at, id, verdict) = coming.min_by(event => event.0) else panic("the review is stuck")
+    if now < upload_ends_at < at {
+      now = upload_ends_at
+    } else {
+      now = at
+      answers[id] = verdict
+    }
+  }
+}
