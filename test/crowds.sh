@@ -20,6 +20,10 @@ expect_reader_passes "$others" "$reader" "all of (reader, $crowd)"
 echo "So it does when checkers are mentioned twice."
 expect_reader_passes "$reader" "$others" "all of (reader, $crowd, any of (reader, c1000))"
 
+echo "So it does when it waits for a file."
+waiter="checker reader within 5s fails with 3 waits 5s for a file runs sh -c 'wc -c < \$0' {upload}"
+expect_reader_passes "$waiter" "$others" "all of (reader, $crowd)"
+
 echo "A verdict on the beginning of the upload saves starting the rest."
 {
   echo "checker first within 1m fails with 3 runs sh -c 'head -c 1; exit 3'"
