@@ -41,6 +41,8 @@ pub fn answer_of(
 
 // The answer of a checker that never started, because its wait for a file ran out.
 pub fn overdue(checker: Checker) -> Answer {
+  claim result.verdict is :unknown
+
   limit = checker.file_wait else panic("only a checker that waits for a file is overdue")
   unknown("no whole upload after {limit}")
 }

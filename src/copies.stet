@@ -47,6 +47,8 @@ pub fn serve(top: Path, orders: Orders, deliveries: Deliveries) {
 }
 
 fn store(upload: Whole, folder: Path) -> Outcome {
+  claim if result is :stored(_) { fill returned _ and io.File.close returned _ }
+
   {
     io.make_folders(folder, durable: false)
     file = io.create_new("{folder}/upload", replacing: none)
@@ -61,15 +63,28 @@ fn store(upload: Whole, folder: Path) -> Outcome {
 // Large enough that handing each call to another thread costs little.
 const piece_bytes = 1 << 20
 
-fn fill(file: io.File, upload: Whole) {
-  var at: Size = 0
+pub fn fill(file: io.File, upload: Whole) {
+  // Each piece goes where it was read from, with no gap before it, until all have been written.
+  claim before io.File.write_at(_, offset, bytes) {
+    offset == io.File.write_at.calls.size * piece_bytes
+      and bytes.size == min(upload.size - offset, piece_bytes)
+      and last OpenFile.read_exact(_, from, _) returned found
+      and from == offset
+      and found == bytes
+  }
+
+  claim if succeeds { io.File.write_at.calls.size * piece_bytes >= upload.size }
+  claim if io.File.write_at failed _ { fails }
+
+  var at = 0
   while at < upload.size {
+    invariant at == io.File.write_at.calls.size * piece_bytes
+
     found = OpenFile.read_exact(upload.file, at, min(upload.size - at, piece_bytes)) catch reason {
       fail file.error(reason)
     }
 
-    piece = found else fail file.error(:changed)
-    file.write_at(at, piece)
-    at += piece.size
+    file.write_at(at, found else fail file.error(:changed))
+    at += piece_bytes
   }
 }

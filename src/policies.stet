@@ -26,6 +26,11 @@ pub data Checker {
 const placeholder = `{upload}`
 
 pub fn Checker.arguments_with(self, file: Text?) -> List<Text> {
+  claim result.size == @arguments.size
+  claim every at, written in @arguments {
+    result[at] == if file is some(path) and written == `{upload}` { path } else { written }
+  }
+
   path = file else return @arguments
   @arguments.map(argument => if argument == placeholder { path } else { argument })
 }
@@ -38,6 +43,14 @@ pub type Policy { pub readonly checkers: List<Checker>, pub readonly condition: 
   claim every id in 0..@checkers.size {
     every earlier in 0..id { @checkers[earlier].name != @checkers[id].name }
   }
+  claim every id, checker in @checkers { waits_soundly(checker, id) }
+
+// It only comes after earlier checkers, so none wait for each other. And it's given a file just
+// when it waits for one.
+pub spec fn waits_soundly(checker: Checker, id: Int) -> Bool {
+  checker.after.all(listed => listed < id)
+    and (checker.file_wait is not none) == checker.arguments.any(each => each == `{upload}`)
+}
 
 // A checker, with what's needed to report that the condition left it out.
 type Declared { checker: Checker, offset: Size, is_used: Bool = false }
@@ -49,6 +62,7 @@ pub fn parse(text: Str) -> Policy {
   var declared = List<Declared>()
   while input.eat_keyword("checker", word_chars) {
     invariant declared.all(each => not each.is_used)
+    invariant every id, each in declared { waits_soundly(each.checker, id) }
     invariant every id in 0..declared.size {
       every earlier in 0..id { declared[earlier].checker.name != declared[id].checker.name }
     }
@@ -83,6 +97,8 @@ pub fn parse(text: Str) -> Policy {
 }
 
 fn parse_checker(edit input: Scanner, earlier: [Declared]) -> Checker {
+  claim if succeeds { waits_soundly(result, earlier.size) }
+
   name = input.eat_word(word_chars)
   if name.is_empty() { fail input.error("expected the checker's name") }
 
@@ -127,6 +143,8 @@ fn parse_time_limit(edit input: Scanner) -> Duration {
 
 // Reads `after (NAMES)`, if that comes next.
 fn parse_after(edit input: Scanner, earlier: [Declared]) -> List<CheckerId> {
+  claim if succeeds { result.all(id => id < earlier.size) }
+
   var listed = List<CheckerId>()
   if not input.eat_keyword("after", word_chars) { return listed }
 

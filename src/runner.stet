@@ -46,6 +46,7 @@ type Runner {
   claim reports.is_review_of(@review, @policy, @given)
   claim @runs.size == @given.size and @feeds.size == @given.size
   claim every id, feed in @feeds { feed.id == id and feed.sent <= @spool.size }
+  claim @schedule.fits(@policy.checkers, @review.is_needed, @spool.is_complete)
   claim every method { @policy == old @policy }
   claim every method except [run, record] { @review == old @review and @given == old @given }
 
@@ -77,14 +78,15 @@ pub fn review(
   claim never uses Children.stop except [Runner.record, Children.stop_all]
   claim never uses Children.send except [Feed.offer]
   claim never uses Children.close except [Feed.top_up]
-  claim never uses io.File.write_at except [Spool.add, copies.serve]
+  claim never uses io.File.write_at except [Spool.add, copies.fill]
   claim never uses exec.start except [Runner.start]
 
+  begun = Review.new(policy.condition, policy.checkers.size)
   var runner = Runner {
     policy,
-    review: Review.new(policy.condition, policy.checkers.size),
+    review: begun,
     given: List.filled(policy.checkers.size, none),
-    schedule: Schedule.new(policy.checkers.size),
+    schedule: Schedule.new(policy.checkers, begun.is_needed, spool.is_complete, Clock.monotonic()),
     spool,
     processes: Children.new(4 * uploads.chunk_bytes),
     runs: List.filled(policy.checkers.size, Run { remark: Remark.new() }),
@@ -145,8 +147,6 @@ fn Runner.run(
   claim before Runner.start(_, _, _) {
     after Runner.start(_, _, _) returned _ { Feed.top_up called }
   }
-
-  @schedule.give_turns(@policy.checkers, @review.is_needed, @spool.is_complete, Clock.monotonic())
 
   // Starts and verdicts add up, so each round has at most one of each, and moves the upload along.
   while tasks.yield_now() {
@@ -222,14 +222,21 @@ fn Runner.tend_files(edit self, orders: Orders, deliveries: Deliveries) {
 }
 
 fn Runner.start(edit self, id: CheckerId, folders: Folders) {
-  proved require id < @runs.size and @review.is_needed[id]
+  proved require id < @runs.size and @review.is_needed[id] and @endings.is_empty()
+
+  // It has all that it waits for.
+  proved require schedules.has_turn(@policy.checkers[id], @review.is_needed)
+  proved require @schedule.stages[id] is :ready(file)
+    and (@policy.checkers[id].file_wait is none or (@spool.is_complete and file is not none))
 
   claim exec.start.calls.size == 1
 
-  // What runs under a checker's name is its own command.
+  // What runs under a checker's name is its own command, with the path of any file.
   claim before exec.start(command, _) {
     (old @policy.checkers).get(id) is some(own)
-      and identical(command, exec.any_program(own.program, own.arguments))
+      and (old @schedule.stages).get(id) is some(:ready(file))
+      and (file is none) == (own.file_wait is none)
+      and identical(command, exec.any_program(own.program, own.arguments_with(file)))
   }
 
   // The clock is read first, so a pause during the start can't give the checker more time.
@@ -301,6 +308,10 @@ fn Runner.record(edit self, ending: Ending) {
         ending.id,
         answers.answer_of(@policy.checkers[ending.id], status, seen_at - start, ended.remark),
       )
+  }
+
+  claim if ending.cause is :overdue {
+    @given == (old @given).with_item_at(ending.id, answers.overdue(@policy.checkers[ending.id]))
   }
 
   // Just the checkers that have been dismissed are stopped, and at once.

@@ -135,6 +135,8 @@ pub type Whole { pub readonly file: FileId, pub readonly size: Size }
 pub fn Spool.whole(self) -> Whole {
   proved require @is_complete
 
+  claim result.size == @arrived.size
+
   Whole { file: @file.handle.id(), size: @size }
 }
 
