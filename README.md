@@ -48,25 +48,43 @@ When `enough` has ended, nothing that a checker started is still running, even i
 
 Children that `enough` began with, such as the gpg in `enough POLICY < <(gpg -d app)`, are left alone. But a daemon that one of them leaves behind during the review can't be told from a checker's, so it may be killed too. A plain pipe, as in `gpg -d app | enough POLICY`, isn't affected.
 
+## Checkers that wait
+A checker normally starts at once, on a pipe. Two optional clauses, in this order and just before `runs`, make it wait:
+
+    checker zip within 5s fails with 3 after (size, permissions) waits 2m for a file runs unzip -tq {upload}
+
+**`after (NAMES)`** lists checkers that are declared earlier. This one's turn comes as soon as each of them has answered, with any verdict, or is no longer needed. However late it starts, it gets the upload from the first byte. The condition still has to mention those that are listed.
+
+**`waits TIME for a file`** waits, from the checker's turn, for the upload to end and to match any `--size`. Meanwhile the upload is read as fast as it comes. If it hasn't ended in TIME, the checker never starts, and is unknown, with a detail such as `no whole upload after 120s`. Otherwise each argument that's exactly `{upload}`, quoted or not, becomes the absolute path of a file that holds the whole upload, and standard input gives it too. The file is the checker's own, to overwrite, rename or remove.
+
+A policy is refused if a checker has this clause and no `{upload}` argument, or the reverse. Nothing is replaced inside a longer argument, so for a shell write `sh -c 'scan "$1"' sh {upload}`.
+
+`within` runs from the checker's start, so no waiting counts against it. A checker that stops mattering while it waits never starts, and is listed as not needed.
+
+**Disk space.** $TMPDIR needs room for one copy of the upload, and one more for each checker that waits for a file. So a 1 GB upload with three such checkers takes up to 4 GB, until the review ends. `after` needs no further copy. If a copy can't be stored, there's no decision. While a checker waits for a file, only its TIME and `--size` limit how much of an endless upload is stored.
+
 ## What's proved
 For every condition, any number of checkers, and every order of verdicts:
 - **The decision.** It's one that no outstanding verdict could overturn. There is one as soon as that's so, and then no checker is waited for.
 - **Unknowns.** Accept and reject both stand whatever the unknown checkers would have said. Only exit code 0 is a pass, only the policy's code is a fail, and neither counts if it's seen after the checker's time limit. No upload is accepted without a pass, or rejected without a fail.
-- **Starting.** A checker is only started while it's still needed, and with its own command.
-- **Stopping.** No checker is dismissed while its answer could change the decision, and each is dismissed as soon as it can't. That second half holds while at most 12 outstanding checkers are each mentioned more than once. With more, one may run longer than it had to. After a verdict, a stop is sent to each checker that it dismissed, and to none that's still needed.
+- **Starting.** A checker is only started while it's still needed, and once each one in its `after` list has answered or been dismissed. One that waits for a file is only started once the upload has ended and matched any `--size`. It runs its own command, in which nothing but `{upload}` arguments is replaced.
+- **Waiting.** A checker's turn comes as soon as the last of those has been recorded as answered or dismissed. One whose wait for a file runs out is unknown.
+- **Stopping.** No checker is dismissed while its answer could change the decision, and each is dismissed as soon as it can't. That second half holds while at most 12 outstanding checkers are each mentioned more than once. With more, one may be started, or run longer, when it didn't have to. After a verdict, a stop is sent to each checker that it dismissed, and to none that's still needed.
 - **Leftovers.** No checker starts until the system has agreed to pass its orphans to the program, which then looks for them, whether or not the review reaches a decision. That they're all found and killed is only tested.
 - **The bytes.** Each checker is sent the upload from its start, each byte once and in order, and the program closes its input only after the last. This assumes that the temporary file reads back what was written to it. The proof begins where a chunk is added to that file, and ends where bytes are queued for the checker's pipe.
+- **Copying.** The loop that fills a checker's file writes each piece at the offset that it was read from, leaves no gap, and only succeeds once it has written the upload's full length.
 - **The report.** The rows under "settled by" are verdicts that were recorded, are enough by themselves, and have none to spare. The printed decision is the review's. Exit codes 0, 1 and 3 come only after that report is printed, and match it, except that `--help` exits with 0 when it's the only argument.
-- **The policy.** One that's read has a condition that names only its own checkers, mentions every one, and asks for between one and all of each list. No two checkers share a name.
+- **The policy.** One that's read has a condition that names only its own checkers, mentions every one, and asks for between one and all of each list. No two checkers share a name. An `after` list names only earlier checkers, and a checker has an `{upload}` argument just when it waits for a file.
 
 ## What's checked at run time
-The program panics, with no decision and exit code 101, if a checker is started twice, or ends without having been started. It isn't proved never to panic, or always to finish.
+The program panics, with no decision and exit code 101, if a checker is started twice, or exits without having been started. It isn't proved never to panic, or always to finish.
 
 ## What's only tested
 - That a policy is read as it was written, and that a command with a shell's operator or expansion is refused. The words of 2,000 drawn commands are compared with a real shell's, for those that load.
 - Carrying the upload from its source to the temporary file, noticing that its file has changed, and going on with a checker whose pipe was full.
 - That every needed checker is started, and gets the upload in good time, even among 1,000.
+- When a wait for a file runs out, that each checker's path leads to a whole copy that's its own, and that preparing it holds up no other checker.
 - Taking each exit and its time from the system. That includes a program that's paused, and one that's busy with 600 checkers.
 - All that the system does: pipes, signals, killing a checker at its time limit, killing its descendants even if it has killed its parent, and making and removing its TMPDIR.
 
-src/main.tests tries those on a simulated machine with faults, and test/ with real processes, up to a gigabyte. The decision rules are also compared with a separate model that tries every outcome of five checkers.
+src/main.tests tries those on a simulated machine with faults, and test/ with real processes, up to a gigabyte. The decision rules are also compared with a separate model that tries every outcome of five checkers, and so is the time at which each checker starts.
