@@ -152,6 +152,10 @@ fn Runner.run(
   while tasks.yield_now() {
     invariant all_follow(@feeds, @spool)
 
+    // These repeat the type's claims, for the callers' proofs that look inside this loop.
+    invariant @schedule.fits(@policy.checkers, @review.is_needed, @spool.is_complete)
+    invariant every id, feed in @feeds { feed.id == id and feed.sent <= @spool.size }
+
     // An answer that's yet to be recorded may dismiss a checker, and so save starting it.
     if @endings.is_empty() {
       @tend_files(orders, deliveries)
@@ -166,13 +170,9 @@ fn Runner.run(
     if @schedule.first_ready() is not none or not @endings.is_empty() {
       @poll()
     } else if wants_more {
-      time_left = deadline.map(end => end - Clock.monotonic()) else forever
-      _ = tasks.limit_waits(
-        time_left,
-        () => tasks.race(() => @processes.wait(), () => queue.wait_for_item(arrivals)),
-      )
+      wait_for_either(edit @processes, arrivals, deadline)
     } else if @ordered_for is not none {
-      _ = tasks.race(() => @processes.wait(), () => queue.wait_for_item(deliveries))
+      wait_for_either(edit @processes, deliveries, none)
     } else {
       @processes.wait()
     }
@@ -193,6 +193,19 @@ fn Runner.run(
   }
 
   fail Interrupted {}
+}
+
+// Waits for an event from a checker or an item in the queue, but not past the deadline.
+fn wait_for_either<T: Owned>(
+  edit processes: Children<CheckerId>,
+  items: concurrent fn(take queue.Request<T>) -> queue.Response<T>,
+  deadline: MonotonicTime?,
+) {
+  time_left = deadline.map(end => end - Clock.monotonic()) else forever
+  _ = tasks.limit_waits(
+    time_left,
+    () => tasks.race(() => processes.wait(), () => queue.wait_for_item(items)),
+  )
 }
 
 // Takes all that has arrived, and ends the waits that are over. An end that's seen late is late.
