@@ -209,6 +209,7 @@ pub fn Condition.may_depend_on(
   prove every id in ids {
     if not asked.has(id) { ignores(self, known, id) }
   } by {
+    // Neither of its answers can get past a condition that is already settled.
     closed_is_ignored(self, known, id)
   }
 

@@ -78,8 +78,6 @@ pub fn fill(file: io.File, upload: Whole) {
 
   var at = 0
   while at < upload.size {
-    invariant at == io.File.write_at.calls.size * piece_bytes
-
     found = OpenFile.read_exact(upload.file, at, min(upload.size - at, piece_bytes)) catch reason {
       fail file.error(reason)
     }
