@@ -1,18 +1,20 @@
 # Notes
 
 ## Open questions about the spec
-- **Should `waits 2m` be reported as `after 2m` or `after 120s`?** The ticket shows `no whole upload after 2m`, but also asks for the time as in `timed out after`, which writes 2m as `120s`. Here it's `120s`, so that the two agree and old reports don't change.
+None.
 
 ## Rules that must always hold
 1. An early decision is the one that I'd have got by waiting for every checker, whatever they'd have said.
 2. A checker that crashes, times out or can't start never gets an upload accepted, and never gets one rejected.
 3. A checker is never stopped while its answer could change the decision, and is stopped as soon as it can't. But with over 12 checkers outstanding that are each mentioned more than once, one may run longer than it had to.
-4. Every checker gets the same upload, in order and for as long as it reads, whatever the others do. None sees its input end before the upload has.
+4. Every checker gets the same upload, in order and for as long as it reads, whatever the others do. None sees its input end before the upload has. Each try gets it from the first byte.
 5. The verdicts that I'm told settled the decision are enough to settle it, and none of them is spare.
 6. When the program has ended, nothing that a checker started is still running, even if that checker killed its parent. README.md gives the limits.
 7. If a policy loads, none of its commands has a word that a POSIX shell would have expanded.
 8. A checker never starts before it has what it waits for, or once it can't matter. If it's still needed when it has that, it starts. Rule 3's limit applies here too: beyond it, a checker that can't matter may still be taken as needed, so it may start, and keep those that come after it waiting.
-9. A checker that's given a file finds exactly the whole upload in it, whatever the others do to theirs.
+9. A checker that's given a file finds exactly the whole upload in it, whatever the others do to theirs, and whatever its earlier tries did.
+10. A try that crashes never counts as a pass or a fail.
+11. No checker is tried more often than its policy allows, or again after a pass or a fail.
 
 ## Other rules
 - A checker's time limit runs from just before its start until the program sees it end, and includes any time that it then waits for input, but no waiting before its start. An answer that's seen late is late, so if the program is paused or starved of CPU past a checker's limit, that checker has timed out even if it answered in time.
@@ -20,6 +22,9 @@
 - A checker's turn comes as soon as each one in its `after` list has answered or is no longer needed. Those that they wait for don't count.
 - For `waits`, the upload has ended when the program has read its end, even if it's a file. An end that's seen late is late, as an answer is. One that was read before the checker's turn is always in time, and preparing the file doesn't count against either of its limits.
 - A checker's file is named `upload`, and is alone in a folder that isn't its TMPDIR. Files are prepared one at a time, in the policy's order, and only for a checker that's needed and whose wait is over. If the checker stops being needed, its file is given up, and a failure to store that one doesn't matter.
+- A try that can't start is tried again, as one that crashes is. A crash that's seen after the try's time limit has run out of time, so it's final, though its detail still names any signal.
+- A checker that's to be tried again takes its place among those that are ready, or that await a file. If it stops mattering before that try starts, the `trying again` line has still been written.
+- By rule 9, each further try waits for a new copy of the upload, at the same path. The folder of the old one is removed first, with all that's in it. A file that a try has moved or linked into its TMPDIR stays there, and takes room as anything else there does.
 - Human review can be an early decision too, once no outstanding verdict could lead to anything else.
 - Where several sets of verdicts would settle the decision, the report prefers checkers that come first in the policy. The other verdicts are under "also answered", and which those are depends on timing.
 - What has been read of the upload is kept in a nameless file in $TMPDIR, so there has to be room for it. It's read a little ahead of the fastest checker, or as fast as it comes while one waits for a file, and no further than the decision, so a program that's piping it in may get SIGPIPE.
@@ -28,7 +33,7 @@
 - If the upload is a file, and its size or modification time changes before the checkers have all been stopped, there's no decision, not even an early one. Renaming, removing or replacing it is no change: the decision is about the file that was opened. Standard input that's partly read already, or open for writing too, is treated like a pipe.
 - Each checker gets a TMPDIR of its own, which is removed at the end. Checkers write errors to the program's standard error. A remark is cut at 200 bytes, and its control characters are replaced.
 - Checkers are trusted. One that an upload takes over can reach the others' files too.
-- A checker that kills its parent is unknown. What it started runs on until the review ends, and is killed before the decision is printed. A process that the program has no right to kill is named on standard error, and one that's stuck in the kernel is given up on after 10 s. The decision stands in both cases.
+- A checker that kills its parent is unknown. What it started runs on until the review ends or any checker's file is replaced for another try, and is killed before the decision is printed. A process that the program has no right to kill is named on standard error, and one that's stuck in the kernel is given up on after 10 s. The decision stands in both cases.
 - If the system won't pass orphaned processes to the program, as on a Linux without /proc, no checker starts and there's no decision.
 - A running checker takes about four open files. One that starts when the hard limit on those has been reached is unknown.
 - If $TMPDIR is a link that's in /tmp and leads out of it, there's no decision.
