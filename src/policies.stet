@@ -1,6 +1,6 @@
 // Reads a policy file, which declares its checkers and then says when to accept an upload:
 //
-//     checker size  within 5s  fails with 3  runs ./size.sh 1000000
+//     checker size  within 5s  fails with 3  tries 2  runs ./size.sh 1000000
 //     checker a     within 5s  fails with 3  after (size)  waits 2m for a file  runs a {upload}
 //     accept if all of (size, any of (a, b), at least 2 of (c, d, e))
 import scan { Scanner }
@@ -12,10 +12,13 @@ import ./shell_syntax
 // 0 is a pass, and shells use 126 and up for a command that couldn't run or was killed.
 pub type FailCode = Int where 1 <= it <= 125
 
+pub type Tries = Int where 1 <= it <= 10
+
 pub data Checker {
   name: Text,
   timeout: Duration,
   fail_code: FailCode,
+  tries: Tries = 1,             // How often it may be run in all, if it keeps crashing.
   after: List<CheckerId> = [],  // Its turn comes when none of these is still needed.
   file_wait: Duration? = none,  // If it wants a file, how long it then waits for the upload to end.
   program: Text,
@@ -110,6 +113,7 @@ fn parse_checker(edit input: Scanner, earlier: [Declared]) -> Checker {
   fail_code = parse_fail_code(input.eat_word(word_chars))
     else fail input.error_at(code_offset, "expected an exit code from 1 to 125")
 
+  tries = parse_tries(edit input, name)
   after = parse_after(edit input, earlier)
   file_wait = parse_file_wait(edit input)
 
@@ -127,7 +131,7 @@ fn parse_checker(edit input: Scanner, earlier: [Declared]) -> Checker {
     fail input.error_at(command_offset, "{name} has {placeholder}, but doesn't wait for a file")
   }
 
-  Checker { name, timeout, fail_code, after, file_wait, program, arguments }
+  Checker { name, timeout, fail_code, tries, after, file_wait, program, arguments }
 }
 
 fn parse_time_limit(edit input: Scanner) -> Duration {
@@ -139,6 +143,16 @@ fn parse_time_limit(edit input: Scanner) -> Duration {
   }
 
   limit
+}
+
+// Reads `tries N`, if that comes next.
+fn parse_tries(edit input: Scanner, name: Str) -> Tries {
+  if not input.eat_keyword("tries", word_chars) { return 1 }
+
+  start = next_offset(edit input)
+  number = input.eat_word(word_chars).parse_digits(10)
+  if number is some(given) and Tries.of(given) is some(tries) { return tries }
+  fail input.error_at(start, "expected a number of tries from 1 to 10 for {name}")
 }
 
 // Reads `after (NAMES)`, if that comes next.

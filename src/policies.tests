@@ -2,7 +2,7 @@ const every_part = """
   # A comment.
   checker size within 1m30s fails with 3 runs ./size.sh 'two words' "#1"  # Another.
   checker a    within 1.5s  fails with 1 runs a
-  checker all  within 1s    fails with 1 after (a, size) waits 2m for a file runs b \{upload}
+  checker all  within 1s    fails with 1 tries 10 after (a, size) waits 2m for a file runs b \{upload}
 
   accept if all of (
     size,
@@ -23,6 +23,7 @@ test "a policy with every part is read, with either kind of line ending" {
 
   expect policy.checkers[1]
     == Checker { name: "a", timeout: 1500ms, fail_code: 1, program: "a", arguments: [] }
+  expect policy.checkers.map(checker => checker.tries) == [1, 1, 10]
   expect policy.checkers[2].after == [1, 0] and policy.checkers[2].file_wait == 2m
   expect policy.condition == :at_least(3, [
     :checker(0),
@@ -61,6 +62,20 @@ fn problem_with(clauses: Str, command: Str = "y", condition: Str = "all of (a, b
     checker c within 1s fails with 1 runs z
     accept if {condition}
     """)
+}
+
+test "the number of tries is a whole number from 1 to 10" {
+  expect problem_with("tries {each(1..11)}") == "none"
+
+  word = each("0", "11", "-1", "+2", "1.5", "2x", "two", "", "(2)", "18446744073709551618")
+  expect problem_with("tries {word}").starts_with("2:4")
+  expect problem_with("tries {word}").ends_with(": expected a number of tries from 1 to 10 for b")
+}
+
+test "the number of tries comes once, just after the fail code" {
+  expect problem_with("tries 2 tries 2") == "2:42: expected `runs`"
+  expect problem_with("after (a) tries 2") == "2:44: expected `runs`"
+  expect problem_with("", "tries 0") == "none"
 }
 
 test "an after list names one or more earlier checkers, once each" {
