@@ -6,10 +6,11 @@ import queue
 import system { OpenFile }
 import tasks
 import ./conditions { CheckerId }
+import ./scratch
 import ./uploads { Whole }
 
-// Asks for a checker's file.
-pub data Order { id: CheckerId, upload: Whole }
+// Asks for a checker's file. A repeat replaces the one that its last try may have spoiled.
+pub data Order { id: CheckerId, upload: Whole, is_repeat: Bool = false }
 
 pub data Delivery { id: CheckerId, outcome: Outcome }
 pub type Outcome = stored(path: Text) | failure(io.Error)
@@ -36,7 +37,7 @@ pub fn serve(top: Path, orders: Orders, deliveries: Deliveries) {
 
     // Another thread waits for the disk, so however slow that is, the review goes on.
     outcome = tasks.cancel_when(
-      () => cores.without_blocking(() => store(order.upload, "{top}/file-{order.id}")),
+      () => cores.without_blocking(() => store(order, top)),
       () => { _ = queue.wait_for_item(orders) },
     ) catch cores.Interrupted(_) {
       continue
@@ -46,13 +47,18 @@ pub fn serve(top: Path, orders: Orders, deliveries: Deliveries) {
   }
 }
 
-fn store(upload: Whole, folder: Path) -> Outcome {
+fn store(order: Order, top: Path) -> Outcome {
   claim if result is :stored(_) { fill returned _ and io.File.close returned _ }
 
+  name = "file-{order.id}"
+  folder: Path = "{top}/{name}"
   {
+    // The old file goes first, even if it was renamed, so that the two never take room together.
+    if order.is_repeat { scratch.remove_folder(top, name) }
+
     io.make_folders(folder, durable: false)
     file = io.create_new("{folder}/upload", replacing: none)
-    fill(file, upload)
+    fill(file, order.upload)
     file.close()
     :stored(io.real_path("{folder}/upload"))
   } catch e {

@@ -47,3 +47,24 @@ test "an order can be replaced or withdrawn" {
   expect delivery_after([1, 2], spool)?.id == 2
   expect io.list_names(".") == ["file-2"]
 }
+
+test "a repeat replaces all that a try left in its folder, and needs no more room" {
+  spool = spool_of("abcd")
+  order = Order { id: 0, upload: spool.whole() }
+  first = store(order, ".")
+  match each("nothing", "overwrite", "rename", "remove", "replace the folder") {
+    "overwrite" => io.save("file-0/upload", "dcba")
+    "rename" => io.rename("file-0/upload", "file-0/app.zip")
+    "remove" => io.remove_tree("file-0")
+    "replace the folder" => {
+      io.rename("file-0/upload", "moved")
+      io.remove("file-0")
+      io.rename("moved", "file-0")
+    }
+    else => {}
+  }
+
+  Fs.free_bytes = if io.exists("file-0") { 0 } else { 4 }
+  expect first is :stored(_) and store(Order { ..order, is_repeat: true }, ".") == first
+  expect io.list_names("file-0") == ["upload"] and io.read_text("file-0/upload") == "abcd"
+}

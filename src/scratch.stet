@@ -15,21 +15,32 @@ pub fn with_folders<T: Owned, E>(count: Size, f: fn(Path, [Text]) -> T fails E |
     }
 
     made = f(top, inner) catch e {
-      unlock_folders(top)
+      as_cleanup(() => unlock_folders(top))
       fail e
     }
 
-    unlock_folders(top)
+    as_cleanup(() => unlock_folders(top))
     made
   })
+}
+
+// Removes the folder `name` from `top`, whatever a checker has made of it.
+pub fn remove_folder(top: Path, name: Str) {
+  parent = io.Folder.open_to_edit(top)
+  if parent.stat(name)?.kind is some(:folder) {
+    _ = FileControl.chmod_in(parent.handle, name, 0o700)
+    unlock_folders("{top}/{name}")
+  }
+
+  parent.remove_tree(name, durable: false)
 }
 
 // A folder can't be emptied unless it may be read and written, and a checker that unpacks an upload
 // gives its folders whatever modes the upload asks for. No link is followed.
 fn unlock_folders(top: Path) {
-  // If this fails, the removal logs whatever it then has to leave.
-  as_cleanup(() => file_trees.walk_to_edit(top, entry => {
+  // If this fails, the removal reports whatever it then has to leave.
+  file_trees.walk_to_edit(top, entry => {
     if entry.event is :found(:folder) { _ = FileControl.chmod_in(entry.folder, entry.name, 0o700) }
     :enter
-  })) catch _ {}
+  }) catch _ {}
 }
