@@ -39,6 +39,13 @@ pub fn answer_of(
   }
 }
 
+// Whether a try ended as unknown with time to spare, so that it's worth another.
+pub fn is_crash(checker: Checker, status: ExitStatus, elapsed: Duration) -> Bool {
+  status is not :timed_out
+    and elapsed <= checker.timeout
+    and answer_of(checker, status, elapsed, Remark.new()).verdict is :unknown
+}
+
 // The answer of a checker that never started, because its wait for a file ran out.
 pub fn overdue(checker: Checker) -> Answer {
   claim result.verdict is :unknown

@@ -32,3 +32,11 @@ test "a remark is short, whole characters, and can't control a terminal" {
   expect answer(:exited(0), ["x", "é".repeat(500)]).detail == "x" + "é".repeat(99)
   expect answer(:exited(3), ["a\raccept\u{1b}[K"]).detail == "a\u{fffd}accept\u{fffd}[K"
 }
+
+test "every unknown is a crash, unless the time ran out" {
+  checker = Checker { name: "a", timeout: 5s, fail_code: 3, program: "a", arguments: [] }
+  crash: ExitStatus =
+    each(:exited(1), :killed(3), :not_runnable, :failed(:missing), :needs_terminal)
+  expect is_crash(checker, crash, 5s) and not is_crash(checker, crash, 5s + 1us)
+  expect not is_crash(checker, each(:exited(0), :exited(3), :timed_out), 1s)
+}

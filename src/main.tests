@@ -592,3 +592,147 @@ test "whatever checkers wait for, each starts just when the model does, or never
     expect Exec.calls.size == expected.starts.count(start => start is not none)
   })
 }
+
+fn trying_again(name: Str, code: Int) -> Text {
+  "enough: {name}: exited with code {code}; trying again\n"
+}
+
+test "a verdict that follows a crash counts, with its own remark, and is final" with scenarios {
+  with_waiting(["a tries 10"], "a", () => {
+    is_bad = each(false, true)
+    Exec.register_once("a", Script { code: 1, steps: [:stdout("server is busy\n")] })
+    Exec.register("a", Script { code: if is_bad { 3 } else { 0 }, steps: [:stdout("try 2\n")] })
+    expect run_command("policy app") == CommandResult {
+      exit_code: if is_bad { 1 } else { 0 },
+      stdout: if is_bad {
+        "reject\nsettled by:\n  a  fail     try 2\n"
+      } else {
+        "accept\nsettled by:\n  a  pass     try 2\n"
+      },
+      stderr: trying_again("a", 1),
+    }
+
+    expect programs(Exec.calls) == "a a"
+  })
+}
+
+test "a checker that keeps crashing has just its tries, and the last is reported" with scenarios {
+  tries = each(1, 3, 10)
+  with_waiting(["a tries {tries}"], "a", () => {
+    for number in 1..=tries { Exec.register_once("a", Script { code: 10 + number }) }
+    Exec.register("a", Script {})
+    expect run_command("policy app") == CommandResult {
+      exit_code: 3,
+      stdout: "human review\nsettled by:\n  a  unknown  exited with code {10 + tries}\n",
+      stderr: List.filled_by(tries - 1, at => trying_again("a", 11 + at)).join(""),
+    }
+
+    expect Exec.calls.size == tries
+  })
+}
+
+test "a checker that couldn't start is tried again" with scenarios {
+  with_waiting(["a tries 2"], "a", () => {
+    Exec.register_once("a", Script { runnable: false })
+    Exec.register("a", Script {})
+    expect run_command("policy app") == CommandResult {
+      stdout: "accept\nsettled by:\n  a  pass\n",
+      stderr: "enough: a: couldn't start: it isn't a program; trying again\n",
+    }
+  })
+}
+
+test "running out of time is final, even if that's only seen after a crash" with scenarios {
+  with_waiting(["a tries 3"], "a", () => {
+    Exec.register_once("a", Script { code: 1, steps: [:sleep(11s)] })
+    Exec.register("a", Script {})
+    process = start_command("policy app")
+    wait(1s)
+    if each(false, true) { main_host().pause(20s) }
+    expect process.wait_for_exit(1m) == 3 and process.stderr() == ""
+    expect process.stdout() == "human review\nsettled by:\n  a  unknown  timed out after 10s\n"
+  })
+}
+
+test "a wait for a file that runs out is final" with scenarios {
+  with_waiting(["a tries 3 waits 2m for a file"], "a", () => {
+    process = start_command("policy")
+    expect process.wait_for_exit(121s) == 3 and process.stderr() == ""
+    expect process.stdout().ends_with("a  unknown  no whole upload after 120s\n")
+  })
+}
+
+test "each try has all its time, with no pause, and those that come after wait for the last"
+    with scenarios {
+  with_waiting(["a tries 4", "b after (a)"], "all of (a, b)", () => {
+    for _ in 0..3 {
+      Exec.register_once("a", Script { code: 1, steps: [:sleep(9s)] })
+    }
+
+    Exec.register("a", Script { steps: [:sleep(9s)] })
+    Exec.register("b", Script {})
+    process = start_command("policy app")
+    wait(35.9s)
+    expect programs(Exec.calls) == "a a a a"
+    expect process.wait_for_exit(0.2s) == 0 and programs(Exec.calls) == "a a a a b"
+  })
+}
+
+test "a checker that stops mattering during a later try is stopped, and is not needed"
+    with scenarios {
+  with_waiting(["a tries 3", "b"], "any of (a, b)", () => {
+    Exec.register_once("a", Script { code: 1 })
+    Exec.register("a", Script { steps: [:sleep(9s)] })
+    Exec.register("b", Script { steps: [:sleep(1s)] })
+    expect run_command("policy app") == CommandResult {
+      stdout: "accept\nsettled by:\n  b  pass\nnot needed:\n  a\n",
+      stderr: trying_again("a", 1),
+    }
+
+    expect Exec.calls.size == 3 and Exec.signals.has(:kill)
+  })
+}
+
+test "a crash that's seen along with an answer that dismisses it starts nothing" with scenarios {
+  with_waiting(["a tries 3", "b"], "any of (a, b)", () => {
+    Exec.register("a", Script { code: 1, steps: [:sleep(each(2s, 4s))] })
+    Exec.register("b", Script { steps: [:sleep(3s)] })
+    process = start_command("policy app")
+    wait(1s)
+    main_host().pause(4s)
+    expect process.wait_for_exit(6s) == 0 and programs(Exec.calls) == "a b"
+    expect process.stdout() == "accept\nsettled by:\n  b  pass\nnot needed:\n  a\n"
+  })
+}
+
+test "each try gets the upload from the first byte, however much the last one read" with scenarios {
+  upload = numbered_lines(400)
+  with_waiting(["a tries 2"], "a", () => {
+    last_read = each("", "0\n", "199\n", "399\n")
+    Exec.register_once("a", Script { code: 1, steps: [:read_until(last_read), :sleep(1s)] })
+    Exec.register("a", Script { steps: [:read_to_end] })
+    process = start_command("policy")
+    process.type_text(upload)
+    wait(each(0s, 3s))
+    process.close_input()
+    expect process.wait_for_exit(5s) == 0 and Exec.stdin_of(1) == upload
+  })
+}
+
+test "each try has the same command and TMPDIR, and a whole file" with scenarios {
+  with_waiting(["a tries 2 waits 1s for a file"], "a", () => {
+    Exec.register_once("a", Script { code: 1, steps: [:read_to_end, :sleep(5s)] })
+    Exec.register("a", Script { steps: [:read_to_end, :sleep(5s)] })
+    process = start_command("policy app")
+    wait(2s)
+    path = Exec.calls[0][1]
+    notes = "{Exec.start_settings[0].settings[0].value}/notes"
+    for written in [path, notes] { scenarios.write_file(written, "by try 1") }
+
+    wait(5s)
+    expect Exec.calls == [Exec.calls[0], Exec.calls[0]]
+    expect "{Exec.start_settings[1].settings[0].value}/notes" == notes
+    expect scenarios.read_file(path) == "head\nbody\n" and scenarios.read_file(notes) == "by try 1"
+    expect process.wait_for_exit(5s) == 0 and Exec.stdin_of(1) == "head\nbody\n"
+  })
+}

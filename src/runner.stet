@@ -4,6 +4,7 @@ import children { Children }
 import exec
 import io
 import queue
+import system
 import tasks
 import ./answers { Answer, Remark }
 import ./conditions { CheckerId }
@@ -22,9 +23,10 @@ pub data Folders { working: Path, temporary: List<Text>, files: Path }
 // A review that was canceled before it reached a decision.
 pub data Interrupted {}
 
-type Run { started_at: MonotonicTime? = none, remark: Remark }
+// A checker's latest try, and how many it has been given.
+type Run { tries: Size = 0, started_at: MonotonicTime? = none, remark: Remark }
 
-// How a checker came to its answer.
+// How a checker's try, or its wait for one, came to an end.
 type Ending { id: CheckerId, cause: Cause }
 
 type Cause =
@@ -188,7 +190,10 @@ fn Runner.run(
     // A checker that ends during a cancel may have been hit by the same signal.
     if tasks.is_canceled() { break }
 
-    if @endings.pop_front() is some(ending) and @review.is_needed[ending.id] { @record(ending) }
+    if @endings.pop_front() is some(ending) and @review.is_needed[ending.id] {
+      if @earns_another_try(ending) { @try_again(ending) } else { @record(ending) }
+    }
+
     if not @review.is_needed.has(true) { return Report.of(@policy, @review, @given) }
   }
 
@@ -230,7 +235,8 @@ fn Runner.tend_files(edit self, orders: Orders, deliveries: Deliveries) {
   next = @schedule.first_awaiting_file()
   if next != @ordered_for {
     @ordered_for = next
-    copies.replace_order(orders, next.map(id => Order { id, upload: @spool.whole() }))
+    order = next.map(id => Order { id, upload: @spool.whole(), is_repeat: @runs[id].tries > 0 })
+    copies.replace_order(orders, order)
   }
 }
 
@@ -277,16 +283,22 @@ fn Runner.start(edit self, id: CheckerId, folders: Folders) {
   }
 
   arguments = checker.arguments_with(@schedule.mark_started(id))
-  @runs[id].started_at = Clock.monotonic()
+  @runs[id] = Run {
+    tries: @runs[id].tries + 1,
+    started_at: Clock.monotonic(),
+    remark: Remark.new(),
+  }
+
   started = exec.start(exec.any_program(checker.program, arguments), options)
 
   // With no grace period, a stopped checker can't run on and take part of an upload for all of it.
   // Its exit is its answer, so whatever else has its output open isn't waited for.
   stopping = exec.StopOptions { grace: 0s, read_after: 0s }
   if not @processes.add(id, started, checker.timeout, stopping) {
-    panic("each checker is started once")
+    panic("a checker has one try at a time")
   }
 
+  @feeds[id] = Feed.new(id)
   @feeds[id].input = :caught_up
   @poll()
 }
@@ -308,6 +320,39 @@ fn Runner.handle_events(edit self) {
         @endings.push_back(Ending { id, cause: :exit(result.status, Clock.monotonic()) })
     }
   }
+}
+
+fn Runner.earns_another_try(self, ending: Ending) -> Bool {
+  :exit(status, seen_at) = ending.cause else return false
+  checker = @policy.checkers[ending.id]
+  @runs[ending.id].tries < checker.tries
+    and answers.is_crash(checker, status, @running_time(ending.id, seen_at))
+}
+
+// The review hears nothing of this try, so the checker is still needed, and others still wait.
+fn Runner.try_again(edit self, ending: Ending) {
+  name = @policy.checkers[ending.id].name
+  Log.line(system.unquoted_line("enough: {name}: {@answer_for(ending).detail}; trying again"))
+  @schedule.repeat(
+    ending.id,
+    @policy.checkers,
+    @review.is_needed,
+    @spool.is_complete,
+    Clock.monotonic(),
+  )
+}
+
+fn Runner.answer_for(self, ending: Ending) -> Answer {
+  id = ending.id
+  match ending.cause {
+    :exit(status, seen_at) =>
+      answers.answer_of(@policy.checkers[id], status, @running_time(id, seen_at), @runs[id].remark)
+    :overdue => answers.overdue(@policy.checkers[id])
+  }
+}
+
+fn Runner.running_time(self, id: CheckerId, seen_at: MonotonicTime) -> Duration {
+  seen_at - (@runs[id].started_at else panic("a checker that has exited was started"))
 }
 
 fn Runner.record(edit self, ending: Ending) {
@@ -339,14 +384,7 @@ fn Runner.record(edit self, ending: Ending) {
   }
 
   id = ending.id
-  answer = match ending.cause {
-    :exit(status, seen_at) => {
-      started_at = @runs[id].started_at else panic("a checker that has exited was started")
-      answers.answer_of(@policy.checkers[id], status, seen_at - started_at, @runs[id].remark)
-    }
-    :overdue => answers.overdue(@policy.checkers[id])
-  }
-
+  answer = @answer_for(ending)
   was_needed = copy @review.is_needed
   @review.record(id, answer.verdict)
   @given[id] = answer

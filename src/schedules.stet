@@ -8,7 +8,7 @@ pub type Stage =
   | awaits_upload(deadline: MonotonicTime)
   | awaits_file  // The upload has ended, and is yet to be copied for it.
   | ready(file: Text?)
-  | done  // It has been started, or never will be.
+  | done  // It has been started, or isn't going to be.
 
 pub type Schedule { pub readonly stages: List<Stage> }
 
@@ -91,6 +91,19 @@ pub fn Schedule.give_turns(
       }
     }
   }
+}
+
+// Puts a checker back in line for another try. It has had its turn, so it only awaits any new file.
+pub fn Schedule.repeat(
+  edit self,
+  id: CheckerId,
+  checkers: [Checker],
+  is_needed: [Bool],
+  is_whole: Bool,
+  now: MonotonicTime,
+) {
+  @stages[id] = :before_turn
+  @give_turns(checkers, is_needed, is_whole, now)
 }
 
 // Ends the waits for the upload that are over, and returns the checkers for which it's too late.
