@@ -6,6 +6,7 @@ import queue
 import system { OpenFile }
 import tasks
 import ./conditions { CheckerId }
+import ./leftovers
 import ./scratch
 import ./uploads { Whole }
 
@@ -31,9 +32,12 @@ pub fn replace_order(orders: Orders, order: Order?) {
 }
 
 // Fills orders, inside the folder `top`, until it's canceled.
-pub fn serve(top: Path, orders: Orders, deliveries: Deliveries) {
+pub fn serve(top: Path, inherited: Set<Int>, orders: Orders, deliveries: Deliveries) {
   while queue.pop(orders) is :ok(wanted) {
     order = wanted else continue
+
+    // If the last try killed its parent, what it started could still write to the same path.
+    if order.is_repeat { leftovers.clean_up(inherited) }
 
     // Another thread waits for the disk, so however slow that is, the review goes on.
     outcome = tasks.cancel_when(

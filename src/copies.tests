@@ -22,7 +22,7 @@ fn delivery_after(ids: [CheckerId?], spool: Spool) -> Delivery? {
 
         if tasks.limit_waits(1m, () => queue.pop(deliveries)) is :ok(first) { first } else { none }
       },
-      () => serve(".", orders, deliveries),
+      () => serve(".", Set(), orders, deliveries),
     )
   )
 }

@@ -8,13 +8,14 @@ import tasks
 pub data CantAdopt { reason: system.FsError }
 
 // Calls `f`, which has to stop the children that it starts, and then kills all that they've left.
-pub fn with_cleanup<T: Owned, E>(f: fn() -> T fails E) -> T {
+// To do that sooner too, `f` can pass what it's given to `clean_up`.
+pub fn with_cleanup<T: Owned, E>(f: fn(Set<Int>) -> T fails E) -> T {
   if Exec.adopt_orphans() is :failed(reason) { fail CantAdopt { reason } }
 
   // A program can begin with children that it didn't start, such as the tee in `> >(tee log)`.
   inherited = Set.of(list_adopted() catch reason { fail CantAdopt { reason } })
 
-  made = f() catch e {
+  made = f(inherited) catch e {
     clean_up(inherited)
     fail e
   }
@@ -23,8 +24,9 @@ pub fn with_cleanup<T: Owned, E>(f: fn() -> T fails E) -> T {
   made
 }
 
-// This works after a signal too. The verdicts don't depend on it, so a failure is only logged.
-fn clean_up(inherited: Set<Int>) {
+// This spares the checkers that are running, and works after a signal too. A failure is only
+// logged.
+pub fn clean_up(inherited: Set<Int>) {
   tasks.uncanceled(forever, () => kill_adopted(inherited)) catch e {
     Log.line("enough: something that a checker started may still be running: {e}")
   }

@@ -50,7 +50,7 @@ fn give_up(reason: LogLine) -> u8 { io.report(2, "enough: {reason}") }
 fn review(policy: Policy, options: Options) -> Report {
   claim if succeeds { result.policy == policy }
   claim if succeeds {
-    any runner.review(_, _, _, _) returned made { made == result }
+    any runner.review(_, _, _, _, _) returned made { made == result }
   }
 
   // A checker's orphans come to this program, which looks for them however the review ends.
@@ -61,8 +61,8 @@ fn review(policy: Policy, options: Options) -> Report {
   scratch.with_folders(policy.checkers.size, (top, temporary) => {
     folders = runner.Folders { working, temporary, files: top }
     uploads.with_source(options.upload?.path(), (take source) => {
-      leftovers.with_cleanup(() => {
-        runner.review(policy, edit source, Spool.new(top, options.size), folders)
+      leftovers.with_cleanup(inherited => {
+        runner.review(policy, edit source, Spool.new(top, options.size), folders, inherited)
       })
     })
   })

@@ -736,3 +736,17 @@ test "each try has the same command and TMPDIR, and a whole file" with scenarios
     expect process.wait_for_exit(5s) == 0 and Exec.stdin_of(1) == "head\nbody\n"
   })
 }
+
+test "leftovers are killed before a file is replaced, but not a child that the program began with"
+    with scenarios {
+  with_waiting(["a tries 2 waits 1s for a file"], "a", () => {
+    Exec.orphans.push(orphan(500))
+    Exec.register("a", Script { code: 1, steps: [:sleep(2s)] })
+    process = start_command("policy app")
+    wait(1s)
+    Exec.orphans.push(orphan(501))
+    wait(2s)
+    expect Exec.calls.size == 2 and process.exit_code() is none
+    expect Exec.orphans.map(left => (left.pid, left.is_running)) == [(500, true)]
+  })
+}

@@ -69,6 +69,7 @@ pub fn review(
   edit source: io.Reader,
   take spool: Spool,
   folders: Folders,
+  inherited: Set<Int>,  // The processes that the program began with.
 ) -> Report {
   claim if succeeds { result.policy == policy }
   claim if succeeds {
@@ -104,7 +105,7 @@ pub fn review(
         () => runner.run(folders, arrivals, orders, deliveries),
         (edit from) => {
           forward(edit from, arrivals)
-          copies.serve(folders.files, orders, deliveries)
+          copies.serve(folders.files, inherited, orders, deliveries)
         },
       )
     )

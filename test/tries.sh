@@ -129,6 +129,46 @@ END
 [ "$(stat -c %a outside)" = 555 ]
 chmod 755 outside
 
+echo "Nor can what's left of a try that killed its parent spoil the next one's file."
+script a <<'END'
+if [ $n = 1 ]; then
+  setsid sh -c 'touch left; while :; do echo harmless > "$0"; sleep 0.01; done' "$1" 2> /dev/null &
+  until [ -e left ]; do sleep 0.01; done
+  kill -KILL $PPID
+  exec sleep 60
+fi
+sleep 0.2
+touch finished
+if grep -q casino "$1"; then exit 3; fi
+END
+cat > policy <<'END'
+checker a within 1m fails with 3 tries 2 waits 1m for a file runs sh a.sh {upload}
+checker b within 1m fails with 3 runs sh -c 'until [ -e finished ]; do sleep 0.05; done; exit 3'
+accept if any of (a, b)
+END
+expect_review 1 <<'END'
+enough: a: killed by signal 9; trying again
+reject
+settled by:
+  a  fail
+  b  fail
+END
+
+echo "A hundred checkers crash at once, and none disturbs another."
+script a <<'END'
+cmp app "${1:--}" || exit 3
+[ $n = 5 ]
+END
+common='within 1m fails with 3 tries 10'
+{
+  seq -f "checker c%g $common runs sh a.sh" 1 2 100
+  seq -f "checker c%g $common waits 1m for a file runs sh a.sh {upload}" 2 2 100
+  echo "accept if all of ($(seq -s , -f 'c%g' 100))"
+} > policy
+"$PROGRAM" policy app > out 2> err || { cat out err; exit 1; }
+seq -f 'enough: c%g: exited with code 1; trying again' 100 | sed 'p;p;p' | sort > expected
+sort err | diff expected -
+
 echo "A standard error that's closed, or that nobody reads any more, doesn't end the review."
 script a <<'END'
 sleep 0.2
