@@ -524,7 +524,7 @@ fn declaration(name: Str, plan: model.Plan) -> Text {
   after = if listed.is_empty() { "" } else { "after ({listed})" }
   waits = plan.file_wait.map(limit => "waits {limit} for a file") else ""
   argument = if waits.is_empty() { "" } else { `{upload}` }
-  "checker {name} within 24h fails with 3 {after} {waits} runs {name} {argument}\n"
+  "checker {name} within 9999h fails with 3 tries {plan.tries.size} {after} {waits} runs {name} {argument}\n"
 }
 
 table code_for(verdict: Verdict) -> Int {
@@ -533,23 +533,29 @@ table code_for(verdict: Verdict) -> Int {
   :unknown => 1
 }
 
-test "whatever checkers wait for, each starts just when the model does, or never" (
+test "whatever checkers wait for and however they crash, each try starts just when the model does, or never" (
   seed: u32,
   verdicts: [Verdict; 5],
 ) with scenarios {
   set_time_limit(120s)
 
   // No two sets of these have the same sum, so events are at least 10 s apart.
-  var rng = random.new(seed), times = List.filled_by(11, power => 10s * (1 << power))
+  var rng = random.new(seed), times = List.filled_by(21, power => 10s * (1 << power))
   rng.shuffle(edit times)
-  plans = List.filled_by(5, id => model.Plan {
-    after: List.filled_by(id, earlier => Size(earlier)).filter(_ => rng.below(3) == 0),
-    file_wait: if rng.below(2) == 0 { times[5 + id] } else { none },
-    runs_for: times[id],
-    verdict: verdicts[id],
+  plans = List.filled_by(5, id => {
+    allowed = 1 + rng.below(3)
+    crashes = rng.below(allowed)
+    model.Plan {
+      after: List.filled_by(id, earlier => Size(earlier)).filter(_ => rng.below(3) == 0),
+      file_wait: if rng.below(2) == 0 { times[15 + id] } else { none },
+      tries: List.filled_by(allowed, at => model.Try {
+        runs_for: times[3 * id + at],
+        verdict: if at < crashes { :unknown } else { verdicts[id] },
+      }),
+    }
   })
 
-  upload_ends_at = times[10]
+  upload_ends_at = times[20]
   conditions = [
     tangled,
     "at least 3 of (a, b, c, d, e)",
@@ -559,16 +565,18 @@ test "whatever checkers wait for, each starts just when the model does, or never
     + "accept if {conditions[rng.below(3)]}"
   expected = model.timeline(policies.parse(text).condition, plans, upload_ends_at)
 
-  // It looks shortly before and after each start, and the end of the upload.
-  events = expected.starts.filter_map(start => start) + [upload_ends_at]
-  looks = (
-    events.flat_map(at => [at - 5s, at + 5s]) + [upload_ends_at, expected.decided_at - 5s]
-  ).filter(at => 0s < at < expected.decided_at)
+  // It looks shortly before and after each event. A long wait moves the clock in jumps, so one that
+  // came in the middle of it would be late.
+  looks = (expected.events.flat_map(at => [at - 5s, at + 5s]) + [upload_ends_at]).filter(
+    at => 0s < at < expected.decided_at
+  )
 
   scenarios.run(main, autostart: false, files: [("policy", text)], () => {
     for id, plan in plans {
-      script = Script { code: code_for(plan.verdict), steps: [:sleep(plan.runs_for)] }
-      Exec.register(five_names[id], script)
+      for planned in plan.tries {
+        script = Script { code: code_for(planned.verdict), steps: [:sleep(planned.runs_for)] }
+        Exec.register_once(five_names[id], script)
+      }
     }
 
     process = start_command("policy")
@@ -582,14 +590,14 @@ test "whatever checkers wait for, each starts just when the model does, or never
       }
 
       for id, name in five_names {
-        expect Exec.calls.any(words => words[0] == name)
-          == (expected.starts[id] is some(start) and start < now)
+        expect Exec.calls.count(words => words[0] == name)
+          == expected.starts[id].count(start => start < now)
       }
     }
 
     expect process.exit_code() is none
     expect process.wait_for_exit(10s) == exit_code(expected.decision)
-    expect Exec.calls.size == expected.starts.count(start => start is not none)
+    expect Exec.calls.size == expected.starts.sum(starts => starts.size)
   })
 }
 
@@ -748,5 +756,26 @@ test "leftovers are killed before a file is replaced, but not a child that the p
     wait(2s)
     expect Exec.calls.size == 2 and process.exit_code() is none
     expect Exec.orphans.map(left => (left.pid, left.is_running)) == [(500, true)]
+  })
+}
+
+test "whatever fails, a crash decides nothing, and a later try only starts on a whole file"
+    with scenarios {
+  with_waiting(["a tries 2 waits 1m for a file"], "a", () => {
+    Exec.register("a", Script { code: 1, steps: [:sleep(5s)] })
+    simulate(() => {
+      process = start_command("policy app")
+      wait(2s)
+      if Exec.calls.size == 1 { scenarios.write_file(Exec.calls[0][1], "harmless") }
+
+      // Unless a fault came first, this is during the second try.
+      wait(5s)
+      if process.exit_code() is none and Exec.calls.size == 2 {
+        expect scenarios.read_file(Exec.calls[1][1]) == "head\nbody\n"
+      }
+
+      code = process.wait_for_exit(2m)
+      expect code != 0 and code != 1 and Exec.calls.size <= 2
+    })
   })
 }

@@ -73,19 +73,27 @@ fn random_group(edit rng: random.Rng, depth: Int) -> Condition {
   :at_least(1 + rng.below(parts.size), parts)
 }
 
-// What a checker waits for, and what it does if it's started.
-pub data Plan { after: List<Size>, file_wait: Duration?, runs_for: Duration, verdict: Verdict }
+// What a checker waits for, and what it would do on each of the tries that it's allowed.
+pub data Plan { after: List<Size>, file_wait: Duration?, tries: List<Try> }
+pub data Try { runs_for: Duration, verdict: Verdict }
 
-// Times are from the beginning of the review.
-pub data Timeline { starts: List<Duration?>, decided_at: Duration, decision: Decision }
+// Each checker has a start for each try. Times are from the beginning of the review.
+pub data Timeline {
+  starts: List<List<Duration>>,
+  events: List<Duration>,
+  decided_at: Duration,
+  decision: Decision,
+}
 
 // Plays a review through, one event at a time. No two events may come at the same time.
 pub fn timeline(condition: Condition, plans: [Plan], upload_ends_at: Duration) -> Timeline {
   var answers = List<Verdict?>.filled(plans.size, none), now = 0s
-  var turns = List<Duration?>.filled(plans.size, none), starts = copy turns
+  var turns = List<Duration?>.filled(plans.size, none), crashes = List.filled(plans.size, 0)
+  var starts = List.filled(plans.size, List<Duration>()), events = List<Duration>()
   loop {
+    events.push(now)
     if early_decision(condition, answers) is some(decision) {
-      return Timeline { starts, decided_at: now, decision }
+      return Timeline { starts, events, decided_at: now, decision }
     }
 
     is_needed =
@@ -99,15 +107,18 @@ pub fn timeline(condition: Condition, plans: [Plan], upload_ends_at: Duration) -
       if plan.file_wait is some(limit) and now < upload_ends_at {
         coming.push((turn + limit, id, :unknown))
       } else {
-        start = starts[id] else now
-        starts[id] = start
-        coming.push((start + plan.runs_for, id, plan.verdict))
+        if starts[id].size == crashes[id] { starts[id].push(now) }
+        current = plan.tries[crashes[id]]
+        coming.push((starts[id][crashes[id]] + current.runs_for, id, current.verdict))
       }
     }
 
     (at, id, verdict) = coming.min_by(event => event.0) else panic("the review is stuck")
     if now < upload_ends_at < at {
       now = upload_ends_at
+    } else if verdict is :unknown and 0 < starts[id].size < plans[id].tries.size {
+      now = at
+      crashes[id] += 1
     } else {
       now = at
       answers[id] = verdict
