@@ -41,6 +41,11 @@ pub fn answer_of(
 
 // Whether a try ended as unknown with time to spare, so that it's worth another.
 pub fn is_crash(checker: Checker, status: ExitStatus, elapsed: Duration) -> Bool {
+  claim result
+    == (elapsed <= checker.timeout
+      and status is not :timed_out
+      and not (status is :exited(code) and (code == 0 or code == checker.fail_code)))
+
   status is not :timed_out
     and elapsed <= checker.timeout
     and answer_of(checker, status, elapsed, Remark.new()).verdict is :unknown

@@ -37,7 +37,7 @@ pub fn serve(top: Path, inherited: Set<Int>, orders: Orders, deliveries: Deliver
     order = wanted else continue
 
     // If the last try killed its parent, what it started could still write to the same path.
-    if order.is_repeat { leftovers.clean_up(inherited) }
+    if order.is_repeat { leftovers.sweep(inherited) }
 
     // Another thread waits for the disk, so however slow that is, the review goes on.
     outcome = tasks.cancel_when(

@@ -8,7 +8,7 @@ import tasks
 pub data CantAdopt { reason: system.FsError }
 
 // Calls `f`, which has to stop the children that it starts, and then kills all that they've left.
-// To do that sooner too, `f` can pass what it's given to `clean_up`.
+// To do that sooner too, `f` can pass what it's given to `sweep`.
 pub fn with_cleanup<T: Owned, E>(f: fn(Set<Int>) -> T fails E) -> T {
   if Exec.adopt_orphans() is :failed(reason) { fail CantAdopt { reason } }
 
@@ -24,9 +24,15 @@ pub fn with_cleanup<T: Owned, E>(f: fn(Set<Int>) -> T fails E) -> T {
   made
 }
 
-// This spares the checkers that are running, and works after a signal too. A failure is only
-// logged.
-pub fn clean_up(inherited: Set<Int>) {
+// The last sweep. It has a name of its own so that claims can tell it from any earlier ones.
+fn clean_up(inherited: Set<Int>) {
+  claim Exec.adopted called
+
+  sweep(inherited)
+}
+
+// This spares running checkers, and works after a signal too. A failure is only logged.
+pub fn sweep(inherited: Set<Int>) {
   tasks.uncanceled(forever, () => kill_adopted(inherited)) catch e {
     Log.line("enough: something that a checker started may still be running: {e}")
   }

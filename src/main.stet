@@ -55,7 +55,7 @@ fn review(policy: Policy, options: Options) -> Report {
 
   // A checker's orphans come to this program, which looks for them however the review ends.
   claim before exec.start(_, _) { Exec.adopt_orphans returned :done }
-  claim after exec.start(_, _) returned _ { Exec.adopted called }
+  claim after exec.start(_, _) returned _ { leftovers.clean_up called }
 
   working: Path = "{options.policy.setting().parent_folder()}"
   scratch.with_folders(policy.checkers.size, (top, temporary) => {

@@ -49,8 +49,18 @@ type Runner {
   claim @runs.size == @given.size and @feeds.size == @given.size
   claim every id, feed in @feeds { feed.id == id and feed.sent <= @spool.size }
   claim @schedule.fits(@policy.checkers, @review.is_needed, @spool.is_complete)
+  claim keeps_to_tries(@policy, @runs, @schedule)
   claim every method { @policy == old @policy }
   claim every method except [run, record] { @review == old @review and @given == old @given }
+
+// Whether no checker has had too many tries, and each that's still to start has one left.
+spec fn keeps_to_tries(policy: Policy, runs: [Run], schedule: Schedule) -> Bool {
+  runs.size == policy.checkers.size
+    and schedule.stages.size == runs.size
+    and every id, run in runs {
+      run.tries + (if schedule.stages[id] is :done { 0 } else { 1 }) <= policy.checkers[id].tries
+    }
+}
 
 // Whether each checker has been sent a beginning of the upload, and nothing else.
 spec fn all_follow(feeds: [Feed], spool: Spool) -> Bool {
@@ -83,6 +93,7 @@ pub fn review(
   claim never uses Children.close except [Feed.top_up]
   claim never uses io.File.write_at except [Spool.add, copies.fill]
   claim never uses exec.start except [Runner.start]
+  claim never uses Schedule.repeat except [Runner.try_again]
 
   begun = Review.new(policy.condition, policy.checkers.size)
   var runner = Runner {
@@ -146,6 +157,11 @@ fn Runner.run(
     any Report.of(_, _, _) returned made { made == result }
   }
 
+  // No checker is tried more often than its policy allows.
+  claim every each, checker in @policy.checkers {
+    Runner.start(id: each).calls.size <= checker.tries
+  }
+
   // A checker's time runs from its start, so the upload isn't held back while others are started.
   claim before Runner.start(_, _, _) {
     after Runner.start(_, _, _) returned _ { Feed.top_up called }
@@ -154,6 +170,7 @@ fn Runner.run(
   // Starts and verdicts add up, so each round has at most one of each, and moves the upload along.
   while tasks.yield_now() {
     invariant all_follow(@feeds, @spool)
+    invariant every each, run in @runs { Runner.start(id: each).calls.size <= run.tries }
 
     // These repeat the type's claims, for the callers' proofs that look inside this loop.
     invariant @schedule.fits(@policy.checkers, @review.is_needed, @spool.is_complete)
@@ -249,6 +266,10 @@ fn Runner.start(edit self, id: CheckerId, folders: Folders) {
   proved require @schedule.stages[id] is :ready(file)
     and (@policy.checkers[id].file_wait is none or (@spool.is_complete and file is not none))
 
+  // It hasn't answered, and has a try left, which is sent the upload from its first byte.
+  proved require @given[id] is none and @runs[id].tries < @policy.checkers[id].tries
+  claim @feeds[id].queued.is_empty()
+
   claim exec.start.calls.size == 1
 
   // What runs under a checker's name is its own command, with the path of any file.
@@ -332,6 +353,12 @@ fn Runner.earns_another_try(self, ending: Ending) -> Bool {
 
 // The review hears nothing of this try, so the checker is still needed, and others still wait.
 fn Runner.try_again(edit self, ending: Ending) {
+  proved require ending.id < @runs.size
+    and @runs[ending.id].tries < @policy.checkers[ending.id].tries
+
+  // A pass or a fail is never set aside.
+  proved require @answer_for(ending).verdict is :unknown
+
   name = @policy.checkers[ending.id].name
   Log.line(system.unquoted_line("enough: {name}: {@answer_for(ending).detail}; trying again"))
   @schedule.repeat(
@@ -358,6 +385,13 @@ fn Runner.running_time(self, id: CheckerId, seen_at: MonotonicTime) -> Duration 
 
 fn Runner.record(edit self, ending: Ending) {
   proved require ending.id < @runs.size
+
+  // A crash is only the answer once the checker's tries are used up.
+  proved require if ending.cause is :exit(status, seen_at)
+      and @runs[ending.id].started_at is some(start) {
+    not answers.is_crash(@policy.checkers[ending.id], status, seen_at - start)
+      or @runs[ending.id].tries == @policy.checkers[ending.id].tries
+  }
 
   // The answer is worked out from this checker's own exit, time limit and running time.
   spec ended = (old @runs)[ending.id]

@@ -102,6 +102,12 @@ pub fn Schedule.repeat(
   is_whole: Bool,
   now: MonotonicTime,
 ) {
+  proved require @fits(checkers, is_needed, is_whole) and id < checkers.size
+
+  claim @fits(checkers, is_needed, is_whole)
+  claim every other, stage in @stages { other == id or stage == (old @stages)[other] }
+  claim not is_needed[id] or @stages[id] is not :done
+
   @stages[id] = :before_turn
   @give_turns(checkers, is_needed, is_whole, now)
 }
