@@ -79,18 +79,18 @@ A checker hasn't answered until its last try has ended, so those that come `afte
 A try may have changed its file, so a checker that waits for one gets a new copy at the same path, and its next try starts once that's made. The old copy is removed first, with all that's beside it, so trying again takes no more disk space. But a file that a try has moved or linked into its TMPDIR stays there, and takes room of its own.
 
 ## What's proved
-For every condition, any number of checkers, and every order of verdicts:
-- **The decision.** It's one that no outstanding verdict could overturn. There is one as soon as that's so, and then no checker is waited for.
+These hold for every condition, any number of checkers, and every order of verdicts. They go by the verdicts that the program has recorded. That each checker's exit is noticed and recorded promptly, and under the right name, is only tested. A checker is *dismissed* when the program marks it as not needed.
+- **The decision.** It's one that no outstanding verdict could overturn. There is one as soon as that's so, and every outstanding checker is then dismissed.
 - **Unknowns.** Accept and reject both stand whatever the unknown checkers would have said. Only exit code 0 is a pass, only the policy's code is a fail, and neither counts if it's seen after the checker's time limit. No upload is accepted without a pass, or rejected without a fail.
 - **Starting.** A checker is only started while it's still needed, and once each one in its `after` list has answered or been dismissed. One that waits for a file is only started once the upload has ended and matched any `--size`. It runs its own command, in which nothing but `{upload}` arguments is replaced.
-- **Waiting.** A checker's turn comes as soon as the last of those has been recorded as answered or dismissed. One whose wait for a file runs out is unknown.
-- **Tries.** No checker is started more often than its `tries` allow, or once it has answered. Only a try that's unknown is set aside for another, so a pass or a fail is final. A crash that's seen in time is only taken as the answer once the tries are used up, and is then unknown.
+- **Waiting.** A checker's turn comes as soon as each one in its `after` list has answered or been dismissed. One whose wait for a file runs out is unknown.
+- **Tries.** No checker is started more often than its `tries` allow, or once it has answered. Only a try that's unknown is set aside for another, and a crash is never a pass or a fail. That a checker that keeps crashing gets all its tries is only tested.
 - **Stopping.** No checker is dismissed while its answer could change the decision, and each is dismissed as soon as it can't. That second half holds while at most 12 outstanding checkers are each mentioned more than once. With more, one may be started, or run longer, when it didn't have to. After a verdict, a stop is sent to each checker that it dismissed, and to none that's still needed.
-- **Leftovers.** No checker starts until the system has agreed to pass its orphans to the program, which then looks for them, whether or not the review reaches a decision. That they're all found and killed is only tested.
-- **The bytes.** Each try of a checker is sent the upload from its start, each byte once and in order, and the program closes its input only after the last. This assumes that the temporary file reads back what was written to it. The proof begins where a chunk is added to that file, and ends where bytes are queued for the checker's pipe.
-- **Copying.** The loop that fills a checker's file writes each piece at the offset that it was read from, leaves no gap, and only succeeds once it has written the upload's full length.
+- **Leftovers.** No checker starts until the system has agreed to hand the program any process that a checker leaves behind. The program looks for those when the review ends, with or without a decision. That leaves out a panic, and being killed by a signal other than SIGINT, SIGTERM or SIGHUP. That they're all found and killed is only tested.
+- **The bytes.** What a try is sent is the upload from its start, with no byte skipped, repeated or out of order. The program ends a running checker's input only after the last byte. This covers the way from the program's temporary copy of the upload to the queue for the checker's pipe, and assumes that the disk reads back what was written.
+- **Copying.** Copying the upload to a checker's file only succeeds once its full length has been written, with each piece in its place.
 - **The report.** The rows under "settled by" are verdicts that were recorded, are enough by themselves, and have none to spare. The printed decision is the review's. Exit codes 0, 1 and 3 come only after that report is printed, and match it, except that `--help` exits with 0 when it's the only argument.
-- **The policy.** One that's read has a condition that names only its own checkers, mentions every one, and asks for between one and all of each list. No two checkers share a name. An `after` list names only earlier checkers, and a checker has an `{upload}` argument just when it waits for a file.
+- **The policy.** One that loads has a condition that names only its own checkers, mentions every one, and asks for between one and all of each list. No two checkers share a name. An `after` list names only earlier checkers, and a checker has an `{upload}` argument just when it waits for a file.
 
 ## What's checked at run time
 The program panics, with no decision and exit code 101, if a checker is started while it's still running, or exits without having been started. It isn't proved never to panic, or always to finish.
@@ -101,7 +101,8 @@ The program panics, with no decision and exit code 101, if a checker is started 
 - That every needed checker is started, and gets the upload in good time, even among 1,000.
 - When a wait for a file runs out, that each checker's path leads to a whole copy that's its own, and that preparing it holds up no other checker.
 - That a further try does start, with no pause, the same TMPDIR and a whole file in the old one's room, that none follows a timeout, and the line on standard error.
-- Taking each exit and its time from the system. That includes a program that's paused, and one that's busy with 600 checkers.
+- Measuring how long each try took. That includes a program that's paused, and one that's busy with 600 checkers.
+- That the decision is printed promptly once it's settled. REVIEWS.md has two cases where the program stalls.
 - All that the system does: pipes, signals, killing a checker at its time limit, killing its descendants even if it has killed its parent, and making and removing its TMPDIR.
 
 src/main.tests tries those on a simulated machine with faults, and test/ with real processes, up to a gigabyte. The decision rules are also compared with a separate model that tries every outcome of five checkers, and so is the time at which each try starts.
