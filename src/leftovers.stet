@@ -3,6 +3,7 @@
 import exec
 import system
 import tasks
+import ./trees
 
 // The system won't pass orphans to this program, so a checker's could outlive it.
 pub data CantAdopt { reason: system.FsError }
@@ -46,7 +47,10 @@ const time_to_die = 10s
 fn kill_adopted(inherited: Set<Int>) {
   var spared = copy inherited, last_exit_at = Clock.monotonic()
   loop {
-    running = list_adopted().filter(pid => not spared.has(pid))
+    running = list_leftovers(spared)
+    if not running.is_empty() { trees.kill(() => list_leftovers(spared)) }
+
+    // This is for any that /proc hides, and to learn which may not be killed.
     for pid in running {
       if Exec.signal_adopted(pid, :kill) is :failed(:denied) {
         Log.line("enough: process {pid} is left running, since there's no right to kill it")
@@ -65,6 +69,10 @@ fn kill_adopted(inherited: Set<Int>) {
       _ = tasks.sleep(1ms)
     }
   }
+}
+
+fn list_leftovers(spared: Set<Int>) -> List<Int> {
+  list_adopted().filter(pid => not spared.has(pid))
 }
 
 fn list_adopted() -> List<Int> {

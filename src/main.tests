@@ -266,8 +266,8 @@ test "a leftover that never dies doesn't hold the decision back for good" with s
     wait(1s)
     Exec.orphans.push(orphan(501))
 
-    // It's sent a signal every millisecond, until over ten seconds have passed.
-    for _ in 0..10_002 { Exec.signal_adopted.answer_next(:done) }
+    // It's sent a signal every 6 ms here, until over ten seconds have passed.
+    for _ in 0..1667 { Exec.signal_adopted.answer_next(:done) }
     expect process.wait_for_exit(12s) == 0
     expect process.stderr().starts_with("enough: something that a checker started may still be")
   })
