@@ -1,6 +1,6 @@
 // What one checker has been sent of the upload. Only this module writes to a checker's input.
-import children { Children }
 import ./conditions { CheckerId }
+import ./processes { Processes }
 import ./uploads { Spool }
 
 // Where a checker's input stands.
@@ -25,7 +25,7 @@ pub fn Feed.new(id: CheckerId) -> Feed {
 }
 
 // Sends the checker as much of the upload as it has room for.
-pub fn Feed.top_up(edit self, spool: Spool, edit processes: Children<CheckerId>) {
+pub fn Feed.top_up(edit self, spool: Spool, edit processes: Processes) {
   proved require @sent <= spool.size
 
   // It carries on from where it left off, so each byte is sent once and in order.
@@ -39,13 +39,13 @@ pub fn Feed.top_up(edit self, spool: Spool, edit processes: Children<CheckerId>)
   // It holds nothing back, unless the checker takes no more.
   claim if fails { Spool.piece_at failed _ }
   claim if succeeds and @input is :caught_up { @sent == spool.size and not spool.is_complete }
-  claim if old @input is :caught_up and @input is :full { Children<CheckerId>.send returned :full }
+  claim if old @input is :caught_up and @input is :full { Processes.send returned :full }
   claim if old @input is :caught_up and @input is :closed {
-    Children<CheckerId>.close called or Children<CheckerId>.send returned :closed
+    Processes.close called or Processes.send returned :closed
   }
 
   // It ends no input but its own, and that only after the whole upload.
-  claim every Children<CheckerId>.close(_, key) returned _ {
+  claim every Processes.close(_, key) returned _ {
     key == @id and spool.is_complete and @sent == spool.size
   }
 
@@ -62,11 +62,13 @@ pub fn Feed.top_up(edit self, spool: Spool, edit processes: Children<CheckerId>)
 }
 
 // These claims tie `queued` to what's really sent.
-fn Feed.offer(edit self, piece: [u8], edit processes: Children<CheckerId>) {
-  claim Children<CheckerId>.send.calls.size == 1
-  claim before Children<CheckerId>.send(_, key, bytes) { key == old @id and bytes == piece }
-  claim @queued
-    == if Children<CheckerId>.send returned :queued { old @queued + piece } else { old @queued }
+fn Feed.offer(edit self, piece: [u8], edit processes: Processes) {
+  claim Processes.send.calls.size == 1
+  claim before Processes.send(_, key, bytes) { key == old @id and bytes == piece }
+  claim @queued == if Processes.send returned :queued { old @queued + piece } else { old @queued }
+  claim if Processes.send returned :queued { @input == old @input }
+  claim if Processes.send returned :full { @input is :full }
+  claim if Processes.send returned :closed { @input is :closed }
 
   match processes.send(@id, piece) {
     :queued => {

@@ -1,8 +1,9 @@
-// A checker's processes are normally killed by its parent, which watches them. If the checker kills
-// that parent, they pass to this program, which has to kill them itself.
+// A checker's processes are normally found below its parent, and killed as its try ends. If the
+// checker kills that parent, they pass to this program, which can't tell whose they were.
 import exec
 import system
 import tasks
+import ./stops
 import ./trees
 
 // The system won't pass orphans to this program, so a checker's could outlive it.
@@ -39,9 +40,6 @@ pub fn sweep(inherited: Set<Int>) {
   }
 }
 
-// Only a process that's stuck in the kernel takes so long, and a checker gets the same.
-const time_to_die = 10s
-
 // A process that's killed leaves its children to this program, so this goes on until none turn up.
 // `exec.stop_adopted` won't do, since it spares nothing, and waits for those that it can't kill.
 fn kill_adopted(inherited: Set<Int>) {
@@ -63,7 +61,7 @@ fn kill_adopted(inherited: Set<Int>) {
       last_exit_at = Clock.monotonic()
     } else if running.is_empty() {
       return
-    } else if Clock.monotonic() - last_exit_at > time_to_die {
+    } else if Clock.monotonic() - last_exit_at > stops.time_to_die {
       fail system.FsError.busy
     } else {
       _ = tasks.sleep(1ms)

@@ -1,6 +1,5 @@
 // The event loop. It runs the checkers side by side, feeds them the upload as it arrives, and stops
 // each one when the review no longer needs it.
-import children { Children }
 import exec
 import io
 import queue
@@ -11,9 +10,11 @@ import ./conditions { CheckerId }
 import ./copies { Deliveries, Order, Orders }
 import ./feeds { Feed }
 import ./policies { Policy }
+import ./processes { Processes }
 import ./reports { Report }
 import ./reviews { Review }
 import ./schedules { Schedule }
+import ./stops
 import ./uploads { Arrival, Spool, UploadError }
 
 // Checkers run in `working`, and each gets its own absolute path in `temporary` as its TMPDIR.
@@ -39,7 +40,7 @@ type Runner {
   given: List<Answer?>,
   schedule: Schedule,
   spool: Spool,
-  processes: Children<CheckerId>,
+  processes: Processes,
   runs: List<Run>,
   feeds: List<Feed>,
   endings: Deque<Ending> = Deque(),  // These have been seen, and are yet to be recorded.
@@ -86,11 +87,11 @@ pub fn review(
     any Runner.run(_, _, _, _, _) returned made { made == result }
   }
 
-  claim Children<CheckerId>.stop_all called
-  claim after exec.start(_, _) returned _ { Children<CheckerId>.stop_all called }
-  claim never uses Children.stop except [Runner.record, Children.stop_all]
-  claim never uses Children.send except [Feed.offer]
-  claim never uses Children.close except [Feed.top_up]
+  claim Processes.stop_all called
+  claim after exec.start(_, _) returned _ { Processes.stop_all called }
+  claim never uses Processes.stop except [Runner.record, Processes.stop_all]
+  claim never uses Processes.send except [Feed.offer]
+  claim never uses Processes.close except [Feed.top_up]
   claim never uses io.File.write_at except [Spool.add, copies.fill]
   claim never uses exec.start except [Runner.start]
   claim never uses Schedule.repeat except [Runner.try_again]
@@ -102,22 +103,22 @@ pub fn review(
     given: List.filled(policy.checkers.size, none),
     schedule: Schedule.new(policy.checkers, begun.is_needed, spool.is_complete, Clock.monotonic()),
     spool,
-    processes: Children.new(4 * uploads.chunk_bytes),
+    processes: Processes.new(),
     runs: List.filled(policy.checkers.size, Run { remark: Remark.new() }),
     feeds: List.filled_by(policy.checkers.size, id => Feed.new(id)),
   }
 
-  // The source and the files have a task of their own, so that a stalled upload or a long copy
-  // delays no verdict and no timeout.
+  // The source, the files and the killing have tasks of their own, so that a stalled upload, a long
+  // copy or a slow death delays no verdict and no timeout.
   report = queue.Queue<Arrival>.new(4).with_handle(
     arrivals => copies.with_queues(
       (orders, deliveries) => tasks.cancel_when_with(
         edit source,
         () => runner.run(folders, arrivals, orders, deliveries),
-        (edit from) => {
+        (edit from) => stops.with_helpers(() => {
           forward(edit from, arrivals)
           copies.serve(folders.files, inherited, orders, deliveries)
-        },
+        }),
       )
     )
   ) catch e {
@@ -220,7 +221,7 @@ fn Runner.run(
 
 // Waits for an event from a checker or an item in the queue, but not past the deadline.
 fn wait_for_either<T: Owned>(
-  edit processes: Children<CheckerId>,
+  edit processes: Processes,
   items: concurrent fn(take queue.Request<T>) -> queue.Response<T>,
   deadline: MonotonicTime?,
 ) {
@@ -284,13 +285,10 @@ fn Runner.start(edit self, id: CheckerId, folders: Folders) {
   claim before exec.start(_, _) { Clock.monotonic called }
 
   // Starting many takes a while, and meanwhile the earlier ones may answer.
-  claim after exec.start(_, _) returned _ { Children<CheckerId>.wait called }
-  claim before exec.start(_, options) { options.group == :tree(0s) }
-  claim before Children<CheckerId>.add(_, key, _, timeout, stop) {
-    key == id
-      and timeout == (old @policy.checkers).get(id)?.timeout
-      and stop.grace == 0s
-      and stop.read_after == 0s
+  claim after exec.start(_, _) returned _ { Processes.wait called }
+  claim before exec.start(_, options) { options.group == :tree(forever) }
+  claim before Processes.add(_, key, _, timeout) {
+    key == id and timeout == (old @policy.checkers).get(id)?.timeout
   }
 
   checker = @policy.checkers[id]
@@ -300,8 +298,7 @@ fn Runner.start(edit self, id: CheckerId, folders: Folders) {
     error: :inherit,
     folder: folders.working,
     settings: [exec.any_env("TMPDIR", folders.temporary[id])],
-    // Whatever the checker starts ends with it, even a process that has left its group.
-    group: :tree(0s),
+    group: stops.group,
   }
 
   arguments = checker.arguments_with(@schedule.mark_started(id))
@@ -312,14 +309,7 @@ fn Runner.start(edit self, id: CheckerId, folders: Folders) {
   }
 
   started = exec.start(exec.any_program(checker.program, arguments), options)
-
-  // With no grace period, a stopped checker can't run on and take part of an upload for all of it.
-  // Its exit is its answer, so whatever else has its output open isn't waited for.
-  stopping = exec.StopOptions { grace: 0s, read_after: 0s }
-  if not @processes.add(id, started, checker.timeout, stopping) {
-    panic("a checker has one try at a time")
-  }
-
+  @processes.add(id, started, checker.timeout)
   @feeds[id] = Feed.new(id)
   @feeds[id].input = :caught_up
   @poll()
@@ -337,9 +327,8 @@ fn Runner.handle_events(edit self) {
     match event {
       :writable(id) => if @feeds[id].input is :full { @feeds[id].input = :caught_up }
       :output(id, bytes) => @runs[id].remark.add(bytes)
-      :error(_, _) => panic("a checker's errors aren't piped")
-      :exited(id, result) =>
-        @endings.push_back(Ending { id, cause: :exit(result.status, Clock.monotonic()) })
+      :exited(id, status) =>
+        @endings.push_back(Ending { id, cause: :exit(status, Clock.monotonic()) })
     }
   }
 }
@@ -408,13 +397,13 @@ fn Runner.record(edit self, ending: Ending) {
   }
 
   // Just the checkers that have been dismissed are stopped, and at once.
-  claim every Children<CheckerId>.stop(_, stopped) returned _ {
+  claim every Processes.stop(_, stopped) returned _ {
     stopped < @runs.size and not @review.is_needed[stopped]
   }
 
   claim every other in 0..@runs.size {
     if (old @review.is_needed)[other] and not @review.is_needed[other] {
-      Children<CheckerId>.stop(key: other) called
+      Processes.stop(id: other) called
     }
   }
 
