@@ -3,7 +3,6 @@ import cli
 import exec
 import io
 import scan
-import sockets
 import system
 import ./decisions { Decision }
 import ./leftovers
@@ -11,6 +10,7 @@ import ./policies { Policy }
 import ./reports { Report }
 import ./runner
 import ./scratch
+import ./signals
 import ./uploads { Spool, UploadError }
 
 // Streams an upload to a policy's checkers, and stops each one when it can no longer affect the
@@ -123,7 +123,5 @@ fn main() -> u8 {
   }
 
   // A signal cancels the review, which then stops its checkers and removes their files.
-  (code, received) = sockets.until_signal([:int, :term, :hup], 15s, () => run(options))
-  if received is some(signal) { Signals.exit_with_signal(signal) }
-  code
+  signals.until_fatal(() => run(options))
 }

@@ -49,9 +49,10 @@ cat > rules/policy <<'END'
 checker stubborn within 2m fails with 3 runs ./stubborn.sh
 accept if stubborn
 END
-for signal in 15 1 9; do
+ulimit -c 0
+for signal in 15 1 3 10 64 9; do
   # Under nohup, the program would rightly go on ignoring SIGHUP.
-  env --default-signal=HUP "$PROGRAM" rules/policy upload > out 2> err &
+  env --default-signal "$PROGRAM" rules/policy upload > out 2> err &
   program=$!
   rules/await.sh 'test -e rules/daemon.pid'
   kill -$signal $program
@@ -67,6 +68,19 @@ for signal in 15 1 9; do
   fi
   expect_daemon_gone
 done
+
+echo "A signal that wouldn't have ended the program doesn't end the review."
+cat > rules/policy <<'END'
+checker slow within 2m fails with 3 runs sh -c 'touch started; ./await.sh "test -e sent"'
+accept if slow
+END
+env --ignore-signal=USR1,QUIT "$PROGRAM" rules/policy upload > out &
+program=$!
+rules/await.sh 'test -e rules/started'
+for signal in USR1 QUIT WINCH CONT URG CHLD; do kill -$signal $program; done
+sleep 0.2
+touch rules/sent
+wait $program
 
 echo "Every way of not answering is unknown."
 cat > rules/policy <<'END'
