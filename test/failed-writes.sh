@@ -1,0 +1,39 @@
+#!/bin/sh
+# Checks what happens when the system fails a write to a checker's input.
+set -e
+
+echo "A checker that closes its own input is no failure."
+cat > policy <<'END'
+checker a within 1m fails with 3 runs sh -c 'exec <&-; sleep 0.5'
+checker b within 1m fails with 3 runs sh -c 'head -c 3000000 | wc -c'
+accept if all of (a, b)
+END
+"$PROGRAM" policy /dev/zero > out
+diff out - <<'END'
+accept
+settled by:
+  a  pass
+  b  pass     3000000
+END
+
+strace -o /dev/null true || { echo "strace can't be run here" > "$SKIP_FILE"; exit 0; }
+
+# Usage: review_with_failure ERROR NUMBER. The write of that number fails with that error.
+review_with_failure() {
+  code=0
+  strace -o trace -e trace=write -e inject=write:error=$1:when=$2 "$PROGRAM" policy app > out 2> err || code=$?
+}
+
+expect_no_decision() {
+  [ $code = 2 ] && [ ! -s out ] || { echo "got exit code $code: $(cat out err)"; exit 1; }
+  grep -qx "enough: can't deliver the upload to $1" err
+}
+
+echo "A banned app isn't accepted because its last line never came."
+{ seq 200000; echo casino; } > app
+cat > policy <<'END'
+checker a within 1m fails with 3 runs sh -c 'if grep -q casino; then exit 3; fi'
+accept if a
+END
+review_with_failure ENOMEM 5
+expect_no_decision a
