@@ -233,6 +233,14 @@ fn Try.read(edit self) -> List<u8>? {
 
 // Writes as much as the pipe has room for.
 fn Try.write(edit self, id: CheckerId, edit events: Deque<Event>) {
+  // The input only ends once all of it has been written, or when nobody has it open.
+  claim before Try.close_input(closing) {
+    Net.peek returned :broken
+      or (closing.is_all_queued
+        and closing.unsent.is_empty()
+        and every Net.write_some(_, _) returned outcome { outcome is :sent(_) })
+  }
+
   input = @input else return
   if @is_pipe_full or @stopped_as is not none { return }
   while @unsent.pop_front() is some(piece) {

@@ -37,3 +37,21 @@ accept if a
 END
 review_with_failure ENOMEM 5
 expect_no_decision a
+
+echo "Whichever write fails, and however, nobody sees the input end or is given any more."
+cat > policy <<'END'
+checker a within 1m fails with 3 tries 2 runs sh -c 'cat > a.saved; touch a.ended'
+checker b within 1m fails with 3 tries 2 runs sh -c 'cat | setsid sh -c "cat > b.saved; touch b.ended"'
+accept if all of (a, b)
+END
+for error in ENOMEM EIO ENOSPC EBADF EPIPE; do
+  for number in 1 2 3 4 7 12 19; do
+    rm -f *.saved
+    review_with_failure $error $number
+    expect_no_decision '[ab]'
+    for name in a b; do
+      [ ! -e $name.ended ]
+      [ ! -e $name.saved ] || cmp -n "$(wc -c < $name.saved)" $name.saved app
+    done
+  done
+done
