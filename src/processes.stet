@@ -11,6 +11,7 @@ import ./uploads { chunk_bytes }
 pub type Event =
   | output(CheckerId, List<u8>)
   | writable(CheckerId)            // There's room again, after a send was refused.
+  | undelivered(CheckerId)         // A write to its input failed, though it has that open.
   | exited(CheckerId, ExitStatus)  // This is a try's last event.
 
 pub type SendResult = queued | full | closed
@@ -28,6 +29,7 @@ type Try {
   is_pipe_full: Bool = false,
   has_refused: Bool = false,
   is_all_queued: Bool = false,
+  has_write_failed: Bool = false,
   deadline: MonotonicTime,  // Its time limit, or once it's stopped, when to give up on it.
   stopped_as: ExitStatus? = none,
 }
@@ -193,7 +195,7 @@ fn Processes.finish(edit self, id: CheckerId, status: ExitStatus) {
 
   // If it killed its parent, what it started is still running. A pipe that's in use then has to
   // stay open until the program ends, and dropping the child would close it.
-  is_read = ended.input is some(input) and Net.peek(input) is not :broken
+  is_read = ended.input is some(input) and has_reader(input)
   if is_read or ended.output is not none { _ = (take ended.child).into_id() }
 }
 
@@ -235,16 +237,22 @@ fn Try.read(edit self) -> List<u8>? {
 fn Try.write(edit self, id: CheckerId, edit events: Deque<Event>) {
   // The input only ends once all of it has been written, or when nobody has it open.
   claim before Try.close_input(closing) {
-    Net.peek returned :broken
+    has_reader returned false
       or (closing.is_all_queued
         and closing.unsent.is_empty()
         and every Net.write_some(_, _) returned outcome { outcome is :sent(_) })
   }
 
   input = @input else return
-  if @is_pipe_full or @stopped_as is not none { return }
+  if @is_pipe_full or @has_write_failed or @stopped_as is not none { return }
   while @unsent.pop_front() is some(piece) {
     :sent(count) = Net.write_some(input, piece) else {
+      if has_reader(input) {
+        @has_write_failed = true
+        events.push_back(:undelivered(id))
+        return
+      }
+
       @close_input()
       break
     }
@@ -264,3 +272,6 @@ fn Try.close_input(edit self) {
   if @input.take() is some(input) { Net.close(input) }
   @unsent.clear()
 }
+
+// The writing end of a pipe has nothing to report until its last reader has gone.
+fn has_reader(input: net.ConnId) -> Bool { Net.peek(input) is :quiet }

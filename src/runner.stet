@@ -45,6 +45,7 @@ type Runner {
   feeds: List<Feed>,
   endings: Deque<Ending> = Deque(),  // These have been seen, and are yet to be recorded.
   ordered_for: CheckerId? = none,    // The checker whose file is being prepared.
+  undelivered_to: CheckerId? = none,
 }
   claim reports.is_review_of(@review, @policy, @given)
   claim @runs.size == @given.size and @feeds.size == @given.size
@@ -188,7 +189,9 @@ fn Runner.run(
     // Unless a checker waits for its end, the upload is only read as fast as the fastest takes it.
     deadline = @schedule.next_deadline()
     wants_more = deadline is not none or @feeds.any(feed => feed.input is :caught_up)
-    if @schedule.first_ready() is not none or not @endings.is_empty() {
+    if @schedule.first_ready() is not none
+        or not @endings.is_empty()
+        or @undelivered_to is not none {
       @poll()
     } else if wants_more {
       wait_for_either(edit @processes, arrivals, deadline)
@@ -214,6 +217,11 @@ fn Runner.run(
     }
 
     if not @review.is_needed.has(true) { return Report.of(@policy, @review, @given) }
+
+    // The answers that have been seen go first, since they may have settled it.
+    if @undelivered_to is some(id) and @endings.is_empty() {
+      fail UploadError.not_delivered(@policy.checkers[id].name)
+    }
   }
 
   fail Interrupted {}
@@ -327,6 +335,7 @@ fn Runner.handle_events(edit self) {
     match event {
       :writable(id) => if @feeds[id].input is :full { @feeds[id].input = :caught_up }
       :output(id, bytes) => @runs[id].remark.add(bytes)
+      :undelivered(id) => @undelivered_to = id
       :exited(id, status) =>
         @endings.push_back(Ending { id, cause: :exit(status, Clock.monotonic()) })
     }

@@ -46,6 +46,7 @@ pub type Piece = bytes(List<u8>) | not_yet | end
 pub type UploadError =
   | unreadable(io.Error)
   | not_stored(io.Error)
+  | not_delivered(checker: Text)
   | too_short(received: Size, expected: Size)
   | too_long(expected: Size)
 
@@ -54,6 +55,8 @@ UploadError is Shown {
     match self {
       :unreadable(e) => "can't read the upload: {e}"
       :not_stored(e) => "can't keep a temporary copy of the upload: {e}"
+      :not_delivered(checker) =>
+        system.unquoted_line("can't deliver the upload to {checker}: a write to its input failed")
       :too_short(received, expected) => "the upload ended after {received} of {expected} bytes"
       :too_long(expected) => "the upload has more than the {expected} bytes that were expected"
     }

@@ -26,7 +26,7 @@ review_with_failure() {
 
 expect_no_decision() {
   [ $code = 2 ] && [ ! -s out ] || { echo "got exit code $code: $(cat out err)"; exit 1; }
-  grep -qx "enough: can't deliver the upload to $1" err
+  grep -qx "enough: can't deliver the upload to $1: a write to its input failed" err
 }
 
 echo "A banned app isn't accepted because its last line never came."
@@ -55,3 +55,36 @@ for error in ENOMEM EIO ENOSPC EBADF EPIPE; do
     done
   done
 done
+
+echo "A decision stands if it's settled by the time that a write fails."
+cat > policy <<'END'
+checker a within 1m fails with 3 runs sh -c 'flock -s gate head -c 60000; touch has-read; sleep 60'
+checker b within 1m fails with 3 runs sh -c 'echo $PPID > parent; flock -s gate true; exit 3'
+accept if all of (a, b)
+END
+
+await() { timeout 60 sh -c "until $1; do sleep 0.05; done"; }
+
+# While the program is paused, a makes room in its pipe, and b answers.
+review_with_pause() {
+  rm -f parent has-read
+  exec 5> gate
+  flock 5
+  { review_with_failure ENOMEM $1; exit $code; } 5>&- &
+  await '[ -s parent ]'
+  status=/proc/$(cat parent)/status
+  program=$(sed -n 's/^PPid:.//p' $status)
+  sleep 1
+  kill -STOP $program
+  writes=$(grep -c ^write trace)
+  exec 5>&-
+  await "[ -e has-read ] && grep -q '^State:.Z' $status"
+  kill -CONT $program
+  code=0
+  wait $! || code=$?
+  [ $code = 1 ] || { echo "got exit code $code: $(cat out err)"; exit 1; }
+}
+
+review_with_pause 1000
+review_with_pause $((writes + 1))
+grep -q INJECTED trace
