@@ -46,3 +46,14 @@ done
 
 echo "It looks no further than the manifest."
 printf 'license: MIT\n\npermission: read-sms\n' | "$PROGRAM" "$example/marketplace.policy" > out
+
+# Usage: expect_decision UPLOAD DECISION
+expect_decision() {
+  printf "$1" | "$PROGRAM" "$example/marketplace.policy" > out || true
+  [ "$(head -n 1 out)" = $2 ] || { printf '%s got: %s\n' "$1" "$(cat out)"; exit 1; }
+}
+
+echo "It isn't misled by a byte-order mark, a space on the blank line, or Windows line endings."
+expect_decision '\357\273\277permission: read-sms\nlicense: MIT\n\nx\n' reject
+expect_decision 'name: a\nlicense: secret\n \nlicense: MIT\n' reject
+expect_decision 'license: MIT\r\n\r\nx\r\n' accept
