@@ -57,3 +57,44 @@ echo "It isn't misled by a byte-order mark, a space on the blank line, or Window
 expect_decision '\357\273\277permission: read-sms\nlicense: MIT\n\nx\n' reject
 expect_decision 'name: a\nlicense: secret\n \nlicense: MIT\n' reject
 expect_decision 'license: MIT\r\n\r\nx\r\n' accept
+
+# Usage: expect_found yes|no TEMPLATE. Each checker of the manifest is given the template, with the
+# line that it looks for in place of %s. The upload stays open, so it can't wait for the end.
+expect_found() {
+  if [ $1 = yes ]; then has=0 forbids=3; else has=3 forbids=0; fi
+  expect_answer $forbids "$2" 'permission: read-sms' "$example/permissions.sh"
+  expect_answer $has "$2" 'contract: 12' "$example/manifest-has.sh" 'contract: [0-9]+'
+  expect_answer $has "$2" 'license: MIT' "$example/manifest-has.sh" 'license: (MIT|GPL-3.0)'
+}
+
+expect_answer() {
+  exec 3>&- 3<> upload
+  printf "$2" "$3" >&3
+  code=0
+  timeout 20 "$4" "$5" < upload > out || code=$?
+  [ $code = $1 ] || { printf '%s gave %s for %s\n' "${4##*/}" $code "$2"; exit 1; }
+  [ $code != 0 ] || [ -z "$5" ] || [ "$(cat out)" = "$3" ]
+}
+
+echo "Every checker finds a line just when it's in the manifest, and doesn't wait for more."
+mark='\357\273\277'
+for start in '' $mark; do
+  for before in '' ' ' '\t' '\r' '\r \t '; do
+    for after in '' ' ' '\t' '\r' ' \t\r\r'; do
+      line="$before%s$after\n"
+      other="${before}name: \377$after\n"
+      empty="$before$after\n"
+      expect_found yes "$start$line"
+      expect_found yes "$start$other$line"
+      expect_found no "$start$empty$line"
+      expect_found no "$start$other$empty$line"
+    done
+  done
+
+  # Anywhere else, a byte-order mark is part of its line.
+  expect_found no "${start}name: a\n$mark%s\n\n"
+  expect_found yes "${start}name: a\n$mark\n%s\n"
+done
+
+echo "A line with a great many spaces doesn't slow them down."
+printf 'name: a%900000sb \nlicense: MIT%9000s\n' '' '' | "$PROGRAM" "$example/marketplace.policy" > out
