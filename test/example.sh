@@ -36,7 +36,7 @@ echo "The example finds a permission on a last line that has no line break."
 expect_rejected 'license: MIT\npermission: read-sms'
 
 echo "It finds one wherever it would find a license, however the line is spaced or ended."
-for earlier in '' 'name: x\n' ' \n' '\r\n'; do
+for earlier in '' 'name: x\n' ' name: x\r\n'; do
   for space in '' ' ' '\t '; do
     for ending in '' '\n' '\r\n' ' \n' '\n\nbody\n'; do
       expect_rejected "${earlier}license: MIT\npermission:${space}read-sms$ending"
@@ -57,6 +57,8 @@ echo "It isn't misled by a byte-order mark, a space on the blank line, or Window
 expect_decision '\357\273\277permission: read-sms\nlicense: MIT\n\nx\n' reject
 expect_decision 'name: a\nlicense: secret\n \nlicense: MIT\n' reject
 expect_decision 'license: MIT\r\n\r\nx\r\n' accept
+expect_decision ' \nlicense: MIT\n' reject
+expect_decision '\r\nlicense: MIT\n' reject
 
 # Usage: expect_found yes|no TEMPLATE. Each checker of the manifest is given the template, with the
 # line that it looks for in place of %s. The upload stays open, so it can't wait for the end.
