@@ -78,6 +78,9 @@ fn run(options: Options) -> u8 {
   claim io.write_stdout.calls.size <= 1
   claim never uses Stdout except [io.write_stdout]
 
+  // However long the checkers' folders take to remove, the decision doesn't wait for that.
+  claim before io.write_stdout(_) { not (scratch.with_folders returned _) }
+
   text = io.read_text(options.policy.path()) catch e {
     return give_up("can't read the policy: {e}")
   }
