@@ -28,7 +28,7 @@ Options is cli.Cli {
 // Whether a report on the policy that was read has been printed, and this is its decision's code.
 spec fn is_reported(code: u8) -> Bool {
   any policies.parse(_) returned policy {
-    any review(_, _) returned report {
+    any review(_, _, _) returned report {
       report.policy == policy
         and io.write_stdout(report.text().bytes) returned _
         and (code == 0) == (report.decision is :accept)
@@ -47,7 +47,7 @@ table exit_code(decision: Decision) -> u8 {
 // Every failure has to come through here, since one that left main would exit as a rejection does.
 fn give_up(reason: LogLine) -> u8 { io.report(2, "enough: {reason}") }
 
-fn review(policy: Policy, options: Options) -> Report {
+fn review(policy: Policy, options: Options, folders: runner.Folders) -> Report {
   claim if succeeds { result.policy == policy }
   claim if succeeds {
     any runner.review(_, _, _, _, _) returned made { made == result }
@@ -57,15 +57,24 @@ fn review(policy: Policy, options: Options) -> Report {
   claim before exec.start(_, _) { Exec.adopt_orphans returned :done }
   claim after exec.start(_, _) returned _ { leftovers.clean_up called }
 
-  working: Path = "{options.policy.setting().parent_folder()}"
-  scratch.with_folders(policy.checkers.size, (top, temporary) => {
-    folders = runner.Folders { working, temporary, files: top }
-    uploads.with_source(options.upload?.path(), (take source) => {
-      leftovers.with_cleanup(inherited => {
-        runner.review(policy, edit source, Spool.new(top, options.size), folders, inherited)
-      })
+  uploads.with_source(options.upload?.path(), (take source) => {
+    leftovers.with_cleanup(inherited => {
+      runner.review(policy, edit source, Spool.new(folders.files, options.size), folders, inherited)
     })
   })
+}
+
+fn review_and_print(policy: Policy, options: Options, folders: runner.Folders) -> u8 {
+  report = review(policy, options, folders) catch e {
+    return match e {
+      UploadError(cause) => give_up("{cause}")
+      leftovers.CantAdopt(cause) => give_up("can't keep track of processes: {cause.reason}")
+      runner.Interrupted(_) => give_up("interrupted before a decision")
+    }
+  }
+
+  io.write_stdout(report.text()) catch e { return give_up("can't print the decision: {e}") }
+  exit_code(report.decision)
 }
 
 fn run(options: Options) -> u8 {
@@ -73,6 +82,7 @@ fn run(options: Options) -> u8 {
   claim (result == 2)
     == (io.read_text failed _
       or policies.parse failed _
+      or scratch.with_folders failed _
       or review failed _
       or io.write_stdout failed _)
   claim io.write_stdout.calls.size <= 1
@@ -89,17 +99,12 @@ fn run(options: Options) -> u8 {
     return give_up(system.unquoted_line("{options.policy.text()}:{e.line}:{e.column}: {e.message}"))
   }
 
-  report = review(policy, options) catch e {
-    return match e {
-      UploadError(cause) => give_up("{cause}")
-      io.Error(cause) => give_up("can't make a temporary folder: {cause}")
-      leftovers.CantAdopt(cause) => give_up("can't keep track of processes: {cause.reason}")
-      runner.Interrupted(_) => give_up("interrupted before a decision")
-    }
+  working: Path = "{options.policy.setting().parent_folder()}"
+  scratch.with_folders(policy.checkers.size, (top, temporary) => {
+    review_and_print(policy, options, runner.Folders { working, temporary, files: top })
+  }) catch e {
+    give_up("can't make a temporary folder: {e}")
   }
-
-  io.write_stdout(report.text()) catch e { return give_up("can't print the decision: {e}") }
-  exit_code(report.decision)
 }
 
 spec fn has_one_argument() -> Bool {

@@ -13,7 +13,7 @@ END
 # Usage: expect_review EXIT_CODE, with the errors and then the report on standard input.
 expect_review() {
   code=0
-  timeout -s KILL 40 "$PROGRAM" policy app > out 2> err || code=$?
+  (exec timeout -s KILL 40 "$PROGRAM" policy app > out 2> err) || code=$?
   cat err out > both
   diff both -
   [ $code = $1 ]
