@@ -118,6 +118,10 @@ fn main() -> u8 {
   claim result == 2 or run returned result or (result == 0 and has_one_argument())
   claim Exit.quit never called
 
+  // These wait for as long as standard error is full, and every task waits with them.
+  claim never uses Log
+  claim never uses Stderr
+
   options = cli.read<Options>("enough", prints_help: false) catch e {
     // The help exits with 0, and an upload may be named --help.
     is_misplaced_help = e.reason is :help and Env.args().size != 1
