@@ -4,14 +4,17 @@ import exec
 import io
 import scan
 import system
+import unix
 import ./decisions { Decision }
 import ./leftovers
+import ./messages
 import ./policies { Policy }
 import ./reports { Report }
 import ./runner
 import ./scratch
 import ./signals
 import ./uploads { Spool, UploadError }
+import ./stops
 
 // Streams an upload to a policy's checkers, and stops each one when it can no longer affect the
 // decision. Exits with 0 to accept, 1 to reject, 3 for human review, and 2 if there's no decision.
@@ -111,17 +114,7 @@ spec fn has_one_argument() -> Bool {
   any Env.args() returned arguments { arguments.size == 1 }
 }
 
-fn main() -> u8 {
-  claim run returned result or cli.report returned result
-
-  // Callers go by the exit code, so with a policy and an upload, 0 only ever comes from a review.
-  claim result == 2 or run returned result or (result == 0 and has_one_argument())
-  claim Exit.quit never called
-
-  // These wait for as long as standard error is full, and every task waits with them.
-  claim never uses Log
-  claim never uses Stderr
-
+fn run_command_line() -> u8 {
   options = cli.read<Options>("enough", prints_help: false) catch e {
     // The help exits with 0, and an upload may be named --help.
     is_misplaced_help = e.reason is :help and Env.args().size != 1
@@ -136,4 +129,20 @@ fn main() -> u8 {
 
   // A signal cancels the review, which then stops its checkers and removes their files.
   signals.until_fatal(() => run(options))
+}
+
+// Log isn't in this list, since the system's holds up every task while standard error is full.
+fn main() -> u8
+    uses files, programs, settings, tasks, Clock, Console, Exit.quit, Log.implement, unix.Process,
+      ProcessControl.wait_for_exit, Random, Signals.catch, Signals.exit_with_signal,
+      Signals.open_queue, Signals.received, Signals.release, Stderr, Stdin, Stdout, messages.Outbox,
+      stops.Chores {
+  claim run returned result or cli.report returned result
+
+  // Callers go by the exit code, so with a policy and an upload, 0 only ever comes from a review.
+  claim result == 2 or run returned result or (result == 0 and has_one_argument())
+  claim Exit.quit never called
+  claim never uses Stderr except [messages.write_directly]
+
+  messages.with_writer(() => with Log = messages.Queued {} { run_command_line() })
 }
