@@ -243,6 +243,12 @@ fn Try.write(edit self, id: CheckerId, edit events: Deque<Event>) {
         and every Net.write_some(_, _) returned outcome { outcome is :sent(_) })
   }
 
+  // After a write has failed, a reader gets neither more bytes nor an end.
+  claim if has_reader returned true { @has_write_failed }
+  claim if old @has_write_failed {
+    @has_write_failed and Net.write_some never called and Try.close_input never called
+  }
+
   input = @input else return
   if @is_pipe_full or @has_write_failed or @stopped_as is not none { return }
   while @unsent.pop_front() is some(piece) {

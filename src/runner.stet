@@ -93,6 +93,8 @@ pub fn review(
   claim never uses Processes.stop except [Runner.record, Processes.stop_all]
   claim never uses Processes.send except [Feed.offer]
   claim never uses Processes.close except [Feed.top_up]
+  claim never uses processes.Try.close_input except [processes.Try.write]
+  claim never uses Net.close except [processes.Try.close_input, processes.Try.read]
   claim never uses io.File.write_at except [Spool.add, copies.fill]
   claim never uses exec.start except [Runner.start]
   claim never uses Schedule.repeat except [Runner.try_again]
