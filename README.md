@@ -19,7 +19,7 @@ The usage is `enough [--size BYTES] POLICY [UPLOAD]`. Without UPLOAD it reads st
       tracking
       adverts
 
-It exits with 0 to accept, 1 to reject and 3 for human review. It exits with 2 if there's no decision, as for a bad policy, an upload that can't be read, or an upload file that changes during its review. A pipe whose writer died looks like a finished upload, so pass `--size` if you know how long it should be. If someone else chose the upload's name, write it as `./NAME`, or it could be taken for an option or for `-`, which is standard input.
+It exits with 0 to accept, 1 to reject and 3 for human review. It exits with 2 if there's no decision, as for a bad policy, an upload that can't be read or can't be delivered to a checker, or an upload file that changes during its review. A pipe whose writer died looks like a finished upload, so pass `--size` if you know how long it should be. If someone else chose the upload's name, write it as `./NAME`, or it could be taken for an option or for `-`, which is standard input.
 
 ## A policy
     checker size     within 30s  fails with 3  runs ./size.sh 1000000
@@ -34,6 +34,8 @@ A checker reads as much of the upload as it likes on standard input, and answers
 
 An upload is accepted if the passes alone meet the condition, and rejected if it couldn't be met even had every unknown passed. Otherwise it goes to human review.
 
+The checkers in example/ read a manifest through manifest-has.sh. It ignores a UTF-8 byte-order mark at the start, and spaces, tabs and carriage returns at either end of a line. The manifest ends at the first line that's then empty.
+
 A command is quoted as for a shell, but no shell runs it, and nothing in it is expanded. So a policy is refused if a command has one of these, outside a comment and not escaped by a backslash:
 - An unquoted operator, such as `;` or `|`.
 - A `$` that's unquoted or in double quotes, unless a space, a tab, the end of the line or the closing double quote comes next. So `end$` loads, but `$WORD` and `$'\t'` don't.
@@ -42,7 +44,9 @@ A command is quoted as for a shell, but no shell runs it, and nothing in it is e
 
 Use single quotes if the text is meant as written, or else ask for a shell, as in `sh -c './content.sh "$BANNED"'`.
 
-A checker starts in the policy's folder, with your rights and no sandbox. When it's no longer needed, it's killed with SIGKILL, along with all that it started.
+A checker starts in the policy's folder, with your rights and no sandbox. When it's no longer needed, it's killed with SIGKILL, along with all that it started. What it has started is killed when it exits or times out, too. They're all paused before any is killed, so that none sees its input end early, even in a pipeline of the checker's own. That isn't promised if `enough` crashes or is killed with SIGKILL, for a process that it can't kill, or for a pipe whose writer ends by itself. A checker's own process dies with its parent, so killing that parent counts as ending by itself.
+
+Checkers share standard error with `enough`, whose own messages wait their turn if that's full, and hold nothing up. At the end, any that can't be written within a second are dropped.
 
 When `enough` has ended, nothing that a checker started is still running, even if that checker killed its parent. That isn't promised if `enough` itself is also killed with SIGKILL, or for a process that it has no right to kill, along with what's running under that one.
 
@@ -86,10 +90,11 @@ These hold for every condition, any number of checkers, and every order of verdi
 - **Waiting.** A checker's turn comes as soon as each one in its `after` list has answered or been dismissed. One whose wait for a file runs out is unknown.
 - **Tries.** No checker is started more often than its `tries` allow, or once it has answered. Only a try that's unknown is set aside for another, and a crash is never a pass or a fail. That a checker that keeps crashing gets all its tries is only tested.
 - **Stopping.** No checker is dismissed while its answer could change the decision, and each is dismissed as soon as it can't. That second half holds while at most 12 outstanding checkers are each mentioned more than once. With more, one may be started, or run longer, when it didn't have to. After a verdict, a stop is sent to each checker that it dismissed, and to none that's still needed.
-- **Leftovers.** No checker starts until the system has agreed to hand the program any process that a checker leaves behind. The program looks for those when the review ends, with or without a decision. That leaves out a panic, and being killed by a signal other than SIGINT, SIGTERM or SIGHUP. That they're all found and killed is only tested.
-- **The bytes.** What a try is sent is the upload from its start, with no byte skipped, repeated or out of order. The program ends a running checker's input only after the last byte. This covers the way from the program's temporary copy of the upload to the queue for the checker's pipe, and assumes that the disk reads back what was written.
+- **Leftovers.** No checker starts until the system has agreed to hand the program any process that a checker leaves behind. The program looks for those when the review ends, with or without a decision. That leaves out a panic, and being killed by a signal that it doesn't catch. That they're all found and killed is only tested.
+- **The bytes.** What a try is sent is the upload from its start, with no byte skipped, repeated or out of order. The end of its input is only queued after the last byte. This covers the way from the program's temporary copy of the upload to the queue for the checker's pipe, and assumes that the disk reads back what was written.
+- **The pipe.** While a try runs, its pipe is only closed once that queue has ended and is empty, or when the system says that nobody has it open. If a write fails while somebody does, the pipe isn't written to again or closed. That the bytes leave the queue intact, and that such a failure gives no decision, are only tested.
 - **Copying.** Copying the upload to a checker's file only succeeds once its full length has been written, with each piece in its place.
-- **The report.** The rows under "settled by" are verdicts that were recorded, are enough by themselves, and have none to spare. The printed decision is the review's. Exit codes 0, 1 and 3 come only after that report is printed, and match it, except that `--help` exits with 0 when it's the only argument.
+- **The report.** The rows under "settled by" are verdicts that were recorded, are enough by themselves, and have none to spare. The printed decision is the review's, and is printed before the temporary folder is removed. Exit codes 0, 1 and 3 come only after that report is printed, and match it, except that `--help` exits with 0 when it's the only argument.
 - **The policy.** One that loads has a condition that names only its own checkers, mentions every one, and asks for between one and all of each list. No two checkers share a name. An `after` list names only earlier checkers, and a checker has an `{upload}` argument just when it waits for a file.
 
 ## What's checked at run time
@@ -102,7 +107,10 @@ The program panics, with no decision and exit code 101, if a checker is started 
 - When a wait for a file runs out, that each checker's path leads to a whole copy that's its own, and that preparing it holds up no other checker.
 - That a further try does start, with no pause, the same TMPDIR and a whole file in the old one's room, that none follows a timeout, and the line on standard error.
 - Measuring how long each try took. That includes a program that's paused, and one that's busy with 600 checkers.
-- That the decision is printed promptly once it's settled. REVIEWS.md has two cases where the program stalls.
+- That no process sees its input end as its try ends. That's tried with 47 arrangements of processes, for each way of ending.
+- That the decision is printed promptly once it's settled, and that 30,000 nested folders are removed in seconds.
+- That a full standard error holds nothing up, and that messages arrive whole and in order. The compiler checks that they only take a call that can wait if the system won't open standard error in another way.
+- How the example's checkers read a manifest.
 - All that the system does: pipes, signals, killing a checker at its time limit, killing its descendants even if it has killed its parent, and making and removing its TMPDIR.
 
 src/main.tests tries those on a simulated machine with faults, and test/ with real processes, up to a gigabyte. The decision rules are also compared with a separate model that tries every outcome of five checkers, and so is the time at which each try starts.
