@@ -18,10 +18,16 @@ END
 
 strace -o /dev/null true || { echo "strace can't be run here" > "$SKIP_FILE"; exit 0; }
 
-# Usage: review_with_failure ERROR NUMBER. The write of that number fails with that error.
+# On a busy machine, the runtime also makes a few writes of its own, to wake its threads.
+has_hit_wake_up() { grep INJECTED trace | grep -qF '"\1\0\0\0\0\0\0\0"'; }
+
+# Usage: review_with_failure ERROR NUMBER. The write of that number fails with that error, or else
+# the next that's to a checker.
 review_with_failure() {
+  rm -f *.saved *.ended
   code=0
   strace -o trace -e trace=write -e inject=write:error=$1:when=$2 "$PROGRAM" policy app > out 2> err || code=$?
+  if has_hit_wake_up; then review_with_failure $1 $(($2 + 1)); fi
 }
 
 expect_no_decision() {
@@ -46,7 +52,6 @@ accept if all of (a, b)
 END
 for error in ENOMEM EIO ENOSPC EBADF EPIPE; do
   for number in 1 2 3 4 7 12 19; do
-    rm -f *.saved
     review_with_failure $error $number
     expect_no_decision '[ab]'
     for name in a b; do
@@ -58,33 +63,28 @@ done
 
 echo "A decision stands if it's settled by the time that a write fails."
 cat > policy <<'END'
-checker a within 1m fails with 3 runs sh -c 'flock -s gate head -c 60000; touch has-read; sleep 60'
+checker a within 1m fails with 3 runs sh -c 'readlink /proc/$$/fd/0 > input; flock -s gate head -c 60000; touch has-read; sleep 60'
 checker b within 1m fails with 3 runs sh -c 'echo $PPID > parent; flock -s gate true; exit 3'
 accept if all of (a, b)
 END
 
 await() { timeout 60 sh -c "until $1; do sleep 0.05; done"; }
 
-# While the program is paused, a makes room in its pipe, and b answers.
-review_with_pause() {
-  rm -f parent has-read
-  exec 5> gate
-  flock 5
-  { review_with_failure ENOMEM $1; exit $code; } 5>&- &
-  await '[ -s parent ]'
-  status=/proc/$(cat parent)/status
-  program=$(sed -n 's/^PPid:.//p' $status)
-  sleep 1
-  kill -STOP $program
-  writes=$(grep -c ^write trace)
-  exec 5>&-
-  await "[ -e has-read ] && grep -q '^State:.Z' $status"
-  kill -CONT $program
-  code=0
-  wait $! || code=$?
-  [ $code = 1 ] || { echo "got exit code $code: $(cat out err)"; exit 1; }
-}
-
-review_with_pause 1000
-review_with_pause $((writes + 1))
+# While the program is paused, a makes room in its pipe, and b answers. Writes to that pipe then fail.
+exec 5> gate
+flock 5
+"$PROGRAM" policy app > out 2> err 5>&- &
+program=$!
+await '[ -s parent ]'
+sleep 1
+kill -STOP $program
+exec 5>&-
+await "[ -e has-read ] && grep -q '^State:.Z' /proc/$(cat parent)/status"
+strace -o trace -P "$(cat input)" -e inject=write:error=ENOMEM -p $program 2> attaching &
+await '[ -s attaching ]'
+kill -CONT $program
+code=0
+wait $program || code=$?
+[ $code = 1 ] || { echo "got exit code $code: $(cat out err)"; exit 1; }
+wait $! || { echo "strace can't attach to a process here" > "$SKIP_FILE"; exit 0; }
 grep -q INJECTED trace
