@@ -61,30 +61,67 @@ for error in ENOMEM EIO ENOSPC EBADF EPIPE; do
   done
 done
 
-echo "A decision stands if it's settled by the time that a write fails."
-cat > policy <<'END'
-checker a within 1m fails with 3 runs sh -c 'readlink /proc/$$/fd/0 > input; flock -s gate head -c 60000; touch has-read; sleep 60'
-checker b within 1m fails with 3 runs sh -c 'echo $PPID > parent; flock -s gate true; exit 3'
-accept if all of (a, b)
-END
-
 await() { timeout 60 sh -c "until $1; do sleep 0.05; done"; }
 
-# While the program is paused, a makes room in its pipe, and b answers. Writes to that pipe then fail.
-exec 5> gate
-flock 5
-"$PROGRAM" policy app > out 2> err 5>&- &
-program=$!
-await '[ -s parent ]'
+# Starts a review in which a won't read until `let_read`, and b won't answer until `let_answer`.
+start_review() {
+  rm -f input has-read *.parent trace attaching
+  cat > policy <<'END'
+checker a within 1m fails with 3 runs sh -c 'readlink /proc/$$/fd/0 > input; flock -s may-read head -c 60000; touch has-read; sleep 60'
+checker b within 1m fails with 3 runs sh -c 'echo $PPID > b.parent; flock -s may-answer true; exit 3'
+accept if all of (a, b)
+END
+  exec 5> may-read 6> may-answer
+  flock 5
+  flock 6
+  "$PROGRAM" policy app > out 2> err &
+  program=$!
+  await '[ -s input ] && [ -s b.parent ]'
+}
+
+let_read() { flock -u 5; }
+
+let_answer() {
+  flock -u 6
+  await "grep -q '^State:.Z' /proc/$(cat b.parent)/status"
+}
+
+# Has every write to a's input fail from now on. An argument is added to strace's `inject`.
+fail_writes() {
+  strace -f -o trace -P "$(cat input)" -e inject=write:error=ENOMEM$1 -p $program 2> attaching &
+  await '[ -s attaching ]'
+  if ! grep -q attached attaching; then
+    kill -KILL $program
+    echo "strace can't attach to a process here" > "$SKIP_FILE"
+    exit 0
+  fi
+}
+
+resume_and_expect() {
+  kill -CONT $program
+  code=0
+  wait $program || code=$?
+  wait
+  [ $code = $1 ] || { echo "got exit code $code, not $1: $(cat out err)"; exit 1; }
+}
+
+echo "A decision stands if it's settled by the time that a write fails."
+# While the program is paused, a makes room in its pipe, and b answers. It may notice either first.
+start_review
 sleep 1
 kill -STOP $program
-exec 5>&-
-await "[ -e has-read ] && grep -q '^State:.Z' /proc/$(cat parent)/status"
-strace -o trace -P "$(cat input)" -e inject=write:error=ENOMEM -p $program 2> attaching &
-await '[ -s attaching ]'
-kill -CONT $program
-code=0
-wait $program || code=$?
-[ $code = 1 ] || { echo "got exit code $code: $(cat out err)"; exit 1; }
-wait $! || { echo "strace can't attach to a process here" > "$SKIP_FILE"; exit 0; }
+await "grep -q '^State:.T' /proc/$program/status"
+let_read
+let_answer
+await '[ -e has-read ]'
+fail_writes
+resume_and_expect 1
+
+echo "That's so even if the program hears of the failure before it hears of the answer."
+start_review
+fail_writes :signal=STOP
+let_read
+await "grep -q 'stopped by SIGSTOP' trace"
+let_answer
+resume_and_expect 1
 grep -q INJECTED trace
