@@ -63,27 +63,32 @@ done
 
 await() { timeout 60 sh -c "until $1; do sleep 0.05; done"; }
 
-# Starts a review in which a won't read until `let_read`, and b won't answer until `let_answer`.
+echo 'readlink /proc/$$/fd/0 > input; flock -s may-read head -c 60000; touch has-read; sleep 60' > read.sh
+echo 'echo $PPID > $1.parent; flock -s may-answer true; exit $2' > answer.sh
+
+# Usage: start_review CONDITION B C. Checker a won't read until `let_read`, and never answers. The
+# others won't answer until `let_answer`, and then exit with the codes B and C.
 start_review() {
   rm -f input has-read *.parent trace attaching
-  cat > policy <<'END'
-checker a within 1m fails with 3 runs sh -c 'readlink /proc/$$/fd/0 > input; flock -s may-read head -c 60000; touch has-read; sleep 60'
-checker b within 1m fails with 3 runs sh -c 'echo $PPID > b.parent; flock -s may-answer true; exit 3'
-accept if all of (a, b)
+  cat > policy <<END
+checker b within 1m fails with 3 runs sh answer.sh b $2
+checker a within 1m fails with 3 runs sh read.sh
+checker c within 1m fails with 3 runs sh answer.sh c $3
+accept if $1
 END
   exec 5> may-read 6> may-answer
   flock 5
   flock 6
   "$PROGRAM" policy app > out 2> err &
   program=$!
-  await '[ -s input ] && [ -s b.parent ]'
+  await '[ -s input ] && [ -s b.parent ] && [ -s c.parent ]'
 }
 
 let_read() { flock -u 5; }
 
 let_answer() {
   flock -u 6
-  await "grep -q '^State:.Z' /proc/$(cat b.parent)/status"
+  for parent in $(cat *.parent); do await "grep -q '^State:.Z' /proc/$parent/status"; done
 }
 
 # Has every write to a's input fail from now on. An argument is added to strace's `inject`.
@@ -107,7 +112,7 @@ resume_and_expect() {
 
 echo "A decision stands if it's settled by the time that a write fails."
 # While the program is paused, a makes room in its pipe, and b answers. It may notice either first.
-start_review
+start_review 'all of (a, b, c)' 3 0
 sleep 1
 kill -STOP $program
 await "grep -q '^State:.T' /proc/$program/status"
@@ -117,11 +122,25 @@ await '[ -e has-read ]'
 fail_writes
 resume_and_expect 1
 
+# Usage: expect_after_failure CODE CONDITION B C. The program is paused as it makes the write.
+expect_after_failure() {
+  start_review "$2" $3 $4
+  fail_writes :signal=STOP
+  let_read
+  await "grep -q 'stopped by SIGSTOP' trace"
+  let_answer
+  resume_and_expect $1
+  grep -q INJECTED trace
+}
+
 echo "That's so even if the program hears of the failure before it hears of the answer."
-start_review
-fail_writes :signal=STOP
-let_read
-await "grep -q 'stopped by SIGSTOP' trace"
-let_answer
-resume_and_expect 1
-grep -q INJECTED trace
+expect_after_failure 1 'all of (a, b, c)' 3 0
+
+echo "Whatever the others have answered, there's a decision just if a's answer couldn't change it."
+for b in 0 3 9; do
+  for c in 0 3 9; do
+    case $b$c in 00) expected=0 ;; 33) expected=1 ;; 99) expected=3 ;; *) expected=2 ;; esac
+    expect_after_failure $expected 'at least 2 of (a, b, c)' $b $c
+    [ $expected != 2 ] || expect_no_decision a
+  done
+done
