@@ -32,7 +32,7 @@
 - Where several sets of verdicts would settle the decision, the report prefers checkers that come first in the policy. The other verdicts are under "also answered", and which those are depends on timing.
 - What has been read of the upload is kept in a nameless file in $TMPDIR, so there has to be room for it. It's read a little ahead of the fastest checker, or as fast as it comes while one waits for a file, and no further than the decision, so a program that's piping it in may get SIGPIPE.
 - A piped upload doesn't need `--size`. Without it, whatever arrives before the pipe closes is reviewed as the whole, and may be accepted.
-- If the upload can't be read or stored, can't be written to a checker that still has its input open, or is found not to match `--size`, the checkers are killed and there's no decision. A decision that's settled before then stands. A checker's input is open while any of its processes has it open, and a failed write isn't tried again.
+- If the upload can't be read or stored, can't be written to a checker that still has its input open, or is found not to match `--size`, the checkers are killed and there's no decision. A decision that's settled before then stands. For a failed write, that takes in every checker that has ended by then, and for the other failures, only the answers that the program has already taken into account. A checker's input is open while any of its processes has it open, and a failed write isn't tried again.
 - If the upload is a file, and its size or modification time changes before the checkers have all been stopped, there's no decision, not even an early one. Renaming, removing or replacing it is no change: the decision is about the file that was opened. Standard input that's partly read already, or open for writing too, is treated like a pipe.
 - Each checker gets a TMPDIR of its own, which is removed at the end, after the report is printed. So a great many folders can delay the program's exit. Checkers write errors to the program's standard error. A remark is cut at 200 bytes, and its control characters are replaced.
 - Checkers are trusted. One that an upload takes over can reach the others' files too.

@@ -94,6 +94,11 @@ pub fn Processes.stop_all(edit self) {
   }))
 }
 
+// Takes the exit of every try that has ended by now. `wait` may return before it has heard of them.
+pub fn Processes.collect_ended(edit self) {
+  for id in @running.keys() { @collect(id) }
+}
+
 pub fn Processes.next(edit self) -> Event? { @events.pop_front() }
 
 // Tends the pipes and time limits until there's an event. If it's interrupted, it still does that

@@ -337,7 +337,10 @@ fn Runner.handle_events(edit self) {
     match event {
       :writable(id) => if @feeds[id].input is :full { @feeds[id].input = :caught_up }
       :output(id, bytes) => @runs[id].remark.add(bytes)
-      :undelivered(id) => @undelivered_to = id
+      :undelivered(id) => if @undelivered_to is none {
+        @undelivered_to = id
+        @processes.collect_ended()  // The review is about to end, and these may have settled it.
+      }
       :exited(id, status) =>
         @endings.push_back(Ending { id, cause: :exit(status, Clock.monotonic()) })
     }
